@@ -1,0 +1,168 @@
+// A weight for every account number, stored as the accounts at which the weight changes. Its size
+// depends on how many ranges were written, and not on how wide they are.
+
+pub const max_account = 999_999_999_999_999_999
+
+pub type Account = Int where 0 <= it <= max_account
+
+// Both ends are included.
+pub data Range { first: Account, last: Account } where first <= last
+
+pub fn Range.has(self, account: Account) -> Bool { @first <= account <= @last }
+
+// The weight holds from this account up to the next step.
+data Step { from: Account, weight: Int }
+
+// Accounts before the first step have the weight 0.
+pub type Coverage { steps: List<Step> }
+  claim is_rising(@steps)
+
+spec fn is_rising(steps: [Step]) -> Bool {
+  every j in 0..steps.size {
+    every i in 0..j { steps[i].from < steps[j].from }
+  }
+}
+
+spec fn weight_in(steps: [Step], account: Int) -> Int {
+  step = steps.last() else return 0
+  if step.from <= account { step.weight } else { weight_in(steps[..steps.size - 1], account) }
+}
+
+pub spec fn Coverage.weight(self, account: Int) -> Int { weight_in(@steps, account) }
+
+pub fn Coverage.empty() -> Coverage {
+  claim every account: Account { result.weight(account) == 0 }
+
+  Coverage { steps: [] }
+}
+
+pub fn Coverage.of(range: Range) -> Coverage {
+  claim every account: Account {
+    result.weight(account) == if range.has(account) { 1 } else { 0 }
+  }
+
+  var steps: List<Step> = [Step { from: range.first, weight: 1 }]
+  if range.last < max_account { steps.push(Step { from: range.last + 1, weight: 0 }) }
+  Coverage { steps }
+}
+
+// A range over which each of two coverages has a single weight.
+pub data Span { accounts: Range, left: Int, right: Int }
+
+spec fn is_true_of(span: Span, left: Coverage, right: Coverage) -> Bool {
+  every account: Account {
+    if span.accounts.has(account) {
+      left.weight(account) == span.left and right.weight(account) == span.right
+    }
+  }
+}
+
+// The first account after the first `count` spans.
+spec fn end_of(spans: [Span], count: Int) -> Int {
+  if 0 < count <= spans.size { spans[count - 1].accounts.last + 1 } else { 0 }
+}
+
+// A coverage with n steps has n + 1 stretches of one weight. Stretch i ends just before step i.
+fn Coverage.stretch_weight(self, stretch: Size) -> Int {
+  if stretch == 0 { 0 } else { @steps[stretch - 1].weight }
+}
+
+fn Coverage.stretch_end(self, stretch: Size) -> Int {
+  if stretch < @steps.size { @steps[stretch].from } else { max_account + 1 }
+}
+
+proof fn stretch_is_level(steps: [Step], stretch: Int) {
+  require is_rising(steps), 0 <= stretch <= steps.size
+  claim every account: Account {
+    if (stretch == 0 or steps[stretch - 1].from <= account)
+        and (stretch == steps.size or account < steps[stretch].from) {
+      weight_in(steps, account) == if stretch == 0 { 0 } else { steps[stretch - 1].weight }
+    }
+  }
+
+  if stretch < steps.size { stretch_is_level(steps[..steps.size - 1], stretch) }
+}
+
+// Cuts all the account numbers into spans, wherever either weight changes.
+fn align(left: Coverage, right: Coverage) -> List<Span> {
+  claim every span in result { is_true_of(span, left, right) }
+  claim every i in 0..result.size { result[i].accounts.first == end_of(result, i) }
+  claim end_of(result, result.size) == max_account + 1
+
+  var spans = List<Span>(), first = 0
+  var on_left: Size = 0, on_right: Size = 0
+  while first <= max_account {
+    invariant on_left <= left.steps.size and on_right <= right.steps.size
+    invariant first == end_of(spans, spans.size)
+    invariant on_left == 0 or left.steps[on_left - 1].from <= first
+    invariant on_right == 0 or right.steps[on_right - 1].from <= first
+    invariant on_left == left.steps.size or first <= left.steps[on_left].from
+    invariant on_right == right.steps.size or first <= right.steps[on_right].from
+    invariant every span in spans { is_true_of(span, left, right) }
+    invariant every i in 0..spans.size { spans[i].accounts.first == end_of(spans, i) }
+
+    if left.steps.get(on_left)?.from == first { on_left += 1 }
+    if right.steps.get(on_right)?.from == first { on_right += 1 }
+
+    proof stretch_is_level(left.steps, on_left)
+    proof stretch_is_level(right.steps, on_right)
+    end = min(left.stretch_end(on_left), right.stretch_end(on_right))
+    spans.push(Span {
+      accounts: Range { first, last: end - 1 },
+      left: left.stretch_weight(on_left),
+      right: right.stretch_weight(on_right),
+    })
+
+    first = end
+  }
+
+  spans
+}
+
+pub type Operator = plus | minus | without
+
+pub spec fn Operator.exact(self, left: Int, right: Int) -> Int {
+  match self {
+    :plus => left + right
+    :minus => left - right
+    :without => if right == 0 { left } else { 0 }
+  }
+}
+
+fn Operator.apply(self, left: Int, right: Int) -> Int? {
+  match self {
+    :plus => left.checked_add(right)
+    :minus => left.checked_sub(right)
+    :without => if right == 0 { left } else { 0 }
+  }
+}
+
+// Returns none if a weight doesn't fit in an Int.
+pub fn combine(operator: Operator, left: Coverage, right: Coverage) -> Coverage? {
+  claim if result is some(combined) {
+    every account: Account {
+      combined.weight(account) == operator.exact(left.weight(account), right.weight(account))
+    }
+  }
+
+  spans = align(left, right)
+  var steps = List<Step>(), previous = 0
+  for at, span in spans {
+    invariant is_rising(steps)
+    invariant every step in steps { step.from < end_of(spans, at) }
+    invariant every account: Account {
+      weight_in(steps, account)
+        == if account < end_of(spans, at) {
+          operator.exact(left.weight(account), right.weight(account))
+        } else {
+          previous
+        }
+    }
+
+    weight = try operator.apply(span.left, span.right)
+    if weight != previous { steps.push(Step { from: span.accounts.first, weight }) }
+    previous = weight
+  }
+
+  Coverage { steps }
+}

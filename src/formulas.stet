@@ -1,0 +1,106 @@
+// What formulas mean, and how they're expanded into coverages.
+//
+// All of a statement's formulas share one list of nodes. A node only refers to earlier ones, so a
+// subtotal is expanded once however often it's used, and deep nesting needs no recursion.
+import ./coverage { Account, Coverage, Operator, Range }
+
+// A position in the list of nodes.
+pub type NodeId = Size
+
+// A position in the statement's list of departments.
+pub type Department = Size
+
+// `in Sales, Admin`, or if it's negated, `not in Sales, Admin`.
+pub data Filter { listed: List<Department>, is_negated: Bool = false }
+
+pub fn Filter.keeps(self, department: Department) -> Bool {
+  if @is_negated { not @listed.has(department) } else { @listed.has(department) }
+}
+
+pub type Node =
+  | nothing
+  | accounts(Range)
+  | subtotal(NodeId)
+  | filtered(NodeId, Filter)
+  | combined(Operator, NodeId, NodeId)
+
+pub fn Node.is_built_on_first(self, count: Size) -> Bool {
+  match self {
+    :nothing | :accounts(_) => true
+    :subtotal(inner) | :filtered(inner, _) => inner < count
+    :combined(_, left, right) => left < count and right < count
+  }
+}
+
+pub type Formulas { pub readonly nodes: List<Node> }
+  claim every id, node in @nodes { node.is_built_on_first(id) }
+
+pub fn Formulas.new() -> Formulas { Formulas { nodes: [] } }
+
+pub fn Formulas.add(edit self, take node: Node) -> NodeId {
+  require node.is_built_on_first(@nodes.size)
+
+  @nodes.push(node)
+  @nodes.size - 1
+}
+
+// The definition of a weight: how many times a formula counts one account in one department.
+pub spec fn Formulas.weight(self, id: Int, account: Account, department: Department) -> Int {
+  decreases max(id, 0)
+
+  node = @nodes.get(id) else return 0
+  match node {
+    :nothing => 0
+    :accounts(range) => if range.first <= account <= range.last { 1 } else { 0 }
+    :subtotal(inner) => @weight(inner, account, department)
+    :filtered(inner, filter) => {
+      is_kept = filter.listed.has(department) != filter.is_negated
+      if is_kept { @weight(inner, account, department) } else { 0 }
+    }
+    :combined(operator, left, right) => {
+      operator.exact(@weight(left, account, department), @weight(right, account, department))
+    }
+  }
+}
+
+// This node counts some account more times than an Int can hold.
+pub data WeightOverflow { node: NodeId }
+
+// Returns each node's coverage in one department.
+pub fn Formulas.expand(self, department: Department) -> List<Coverage> {
+  claim if succeeds { result.size == @nodes.size }
+  claim if succeeds {
+    every id, covered in result {
+      every account: Account { covered.weight(account) == @weight(id, account, department) }
+    }
+  }
+
+  var expanded = List<Coverage>()
+  for id, node in @nodes {
+    invariant expanded.size == id
+    invariant every done, covered in expanded {
+      every account: Account {
+        covered.weight(account) == @weight(done, account, department)
+      }
+    }
+
+    next = match node {
+      :nothing => Coverage.empty()
+      :accounts(range) => Coverage.of(range)
+      :subtotal(inner) => expanded[inner]
+      :filtered(inner, filter) => if filter.keeps(department) {
+        expanded[inner]
+      } else {
+        Coverage.empty()
+      }
+      :combined(operator, left, right) => {
+        coverage.combine(operator, expanded[left], expanded[right])
+          else fail WeightOverflow { node: id }
+      }
+    }
+
+    expanded.push(next)
+  }
+
+  expanded
+}

@@ -166,3 +166,29 @@ pub fn combine(operator: Operator, left: Coverage, right: Coverage) -> Coverage?
 
   Coverage { steps }
 }
+
+// Returns the spans in which the two have different weights, in order.
+pub fn mismatches(left: Coverage, right: Coverage) -> List<Span> {
+  claim every span in result { span.left != span.right and is_true_of(span, left, right) }
+  claim every account: Account {
+    if left.weight(account) != right.weight(account) {
+      any span in result { span.accounts.has(account) }
+    }
+  }
+
+  spans = align(left, right)
+  proof spans_leave_no_gap(spans, spans.size)
+  spans.filter(span => span.left != span.right)
+}
+
+proof fn spans_leave_no_gap(spans: [Span], count: Int) {
+  require 0 <= count <= spans.size
+  require every i in 0..spans.size { spans[i].accounts.first == end_of(spans, i) }
+  claim every account: Account {
+    if account < end_of(spans, count) {
+      any span in spans { span.accounts.has(account) }
+    }
+  }
+
+  if count > 0 { spans_leave_no_gap(spans, count - 1) }
+}

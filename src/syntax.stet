@@ -1,0 +1,206 @@
+// Parses a statement file. README.md describes the language. Each `offset` is a byte position in
+// the file.
+import scan { Scanner }
+import unicode
+import ./coverage { Account, Range }
+
+pub data Name { text: Text, offset: Size }
+
+pub type Operand = accounts(Range) | line(Name) | group(List<Term>)
+
+pub type Restriction = only_in(List<Name>) | not_in(List<Name>) | except(Operand)
+
+pub data Term {
+  offset: Size,
+  is_subtracted: Bool,
+  operand: Operand,
+  restrictions: List<Restriction>,
+}
+
+pub data Definition { name: Name, terms: List<Term> }
+
+pub data Equation { offset: Size, left: List<Term>, right: List<Term> }
+
+pub data File {
+  departments: List<Name> = [],
+  definitions: List<Definition> = [],
+  equations: List<Equation> = [],
+}
+
+const keywords: List<Text> = ["departments", "line", "check", "in", "not", "except"]
+
+pub fn parse(text: Str) -> File {
+  var input = scan.new(text, scan.Comments { line: "#" }), file = File {}
+
+  // An editor may show a lone CR as a line break, but a comment would go on and hide what follows.
+  for at, byte in text.bytes {
+    if byte == '\r' and text.get(at + 1) != '\n' {
+      fail input.error_at(at, "a line has to end with LF or CR LF")
+    }
+  }
+
+  while input.skip_to_token() is not none {
+    parse_declaration(edit input, edit file) catch TooDeep(_) {
+      fail input.error("the parentheses are nested too deeply")
+    }
+  }
+
+  file
+}
+
+// Returns a name as it has to be written in a file.
+pub fn spelled(name: Str) -> Text {
+  is_bare = name.chars.all(is_word_char) and not keywords.has(name)
+  if is_bare { name } else { "\"{name}\"" }
+}
+
+fn parse_declaration(edit input: Scanner, edit file: File) {
+  offset = input.offset()
+  if eat_keyword(edit input, "departments") {
+    file.departments.append(parse_departments(edit input))
+  } else if eat_keyword(edit input, "line") {
+    name = parse_name(edit input, "the line's name")
+    if is_number(name.text) {
+      fail input.error_at(name.offset, "a line's name can't be a number")
+    }
+
+    input.expect_token("=")
+    file.definitions.push(Definition { name, terms: parse_formula(edit input) })
+  } else if eat_keyword(edit input, "check") {
+    left = parse_formula(edit input)
+    input.expect_token("=")
+    file.equations.push(Equation { offset, left, right: parse_formula(edit input) })
+  } else {
+    fail input.error("expected `departments`, `line` or `check`, or an operator before this")
+  }
+}
+
+fn parse_formula(edit input: Scanner) -> List<Term> {
+  max_depth 1000
+
+  var terms = List<Term>()
+  loop {
+    is_subtracted = input.eat_token("-")
+    has_sign = is_subtracted or input.eat_token("+")
+    if not has_sign and not terms.is_empty() { return terms }
+
+    offset = token_offset(edit input)
+    operand = parse_operand(edit input)
+    terms.push(Term {
+      offset,
+      is_subtracted,
+      operand,
+      restrictions: parse_restrictions(edit input),
+    })
+  }
+}
+
+fn parse_restrictions(edit input: Scanner) -> List<Restriction> {
+  var restrictions = List<Restriction>()
+  if eat_keyword(edit input, "in") {
+    restrictions.push(:only_in(parse_departments(edit input)))
+  } else if eat_keyword(edit input, "not") {
+    if not eat_keyword(edit input, "in") { fail input.error("expected `in`") }
+    restrictions.push(:not_in(parse_departments(edit input)))
+  }
+
+  while eat_keyword(edit input, "except") { restrictions.push(:except(parse_operand(edit input))) }
+
+  // Readers of `A except B in Sales` disagree about what the filter applies to.
+  if next_word(input) is "in" | "not" {
+    fail input.error("add parentheses, to show what this filter applies to")
+  }
+
+  restrictions
+}
+
+fn parse_operand(edit input: Scanner) -> Operand {
+  if input.eat_token("(") {
+    terms = parse_formula(edit input)
+    input.expect_token(")")
+    :group(terms)
+  } else if is_number(next_word(input)) {
+    :accounts(parse_range(edit input))
+  } else {
+    :line(parse_name(edit input, "an account, a range or a line's name"))
+  }
+}
+
+fn parse_range(edit input: Scanner) -> Range {
+  offset = token_offset(edit input)
+  first = parse_account(edit input)
+  last = if input.eat_token("..") { parse_account(edit input) } else { first }
+  if first > last {
+    fail input.error_at(offset, "this range ends before it starts")
+  }
+
+  Range { first, last }
+}
+
+fn parse_account(edit input: Scanner) -> Account {
+  word = eat_word(edit input)
+  read_account(word.text) else fail input.error_at(word.offset, expected_account)
+}
+
+pub const expected_account = "expected an account number of up to 18 digits"
+
+pub fn read_account(digits: Str) -> Account? { Account.of(try digits.parse_digits(10)) }
+
+fn parse_departments(edit input: Scanner) -> List<Name> {
+  var names = List<Name>()
+  loop {
+    names.push(parse_name(edit input, "a department"))
+    if not input.eat_token(",") { return names }
+  }
+}
+
+fn parse_name(edit input: Scanner, wanted: Str) -> Name {
+  offset = token_offset(edit input)
+  if input.eat("\"") {
+    text: Text = input.eat_chars_while(char => char != '"' and not char.is_unsafe_to_print())
+    if not input.eat("\"") { fail input.error("expected a closing quote") }
+    if text.is_blank() { fail input.error_at(offset, "a name can't be blank") }
+    return Name { text, offset }
+  }
+
+  word = eat_word(edit input)
+  if word.text.is_empty() or keywords.has(word.text) {
+    fail input.error_at(offset, "expected {wanted}")
+  }
+
+  word
+}
+
+fn eat_word(edit input: Scanner) -> Name {
+  offset = token_offset(edit input)
+  text: Text = input.eat_chars_while(is_word_char)
+
+  // Whoever writes 4000-4999 probably doesn't mean one account minus another.
+  if is_number(text) and input.rest.bytes is ['-', '0'..='9', ..] {
+    fail input.error("write `..` for a range, or put spaces around `-` to subtract")
+  }
+
+  Name { text, offset }
+}
+
+fn eat_keyword(edit input: Scanner, keyword: Str) -> Bool {
+  _ = input.skip_to_token()
+  next_word(input) == keyword and input.eat(keyword)
+}
+
+fn next_word(input: Scanner) -> Text {
+  var ahead = copy input
+  _ = ahead.skip_to_token()
+  ahead.eat_chars_while(is_word_char)
+}
+
+fn token_offset(edit input: Scanner) -> Size {
+  _ = input.skip_to_token()
+  input.offset()
+}
+
+fn is_word_char(char: Char) -> Bool { unicode.is_letter(char) or char.is_digit() or char == '_' }
+
+fn is_number(word: Str) -> Bool {
+  not word.is_empty() and word.bytes.all(byte => byte.is_digit())
+}

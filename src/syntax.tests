@@ -1,0 +1,57 @@
+fn refusal(text: Str) -> Text {
+  _ = parse(text) catch e { return "{e.line}:{e.column}: {e.message}" }
+  "accepted"
+}
+
+test "a formula may run over several lines, with comments" {
+  file =
+    parse("line \"Net #1\" = 10..19 # sales\r\n  - Rückgaben in Sales, 200 except 15\ncheck 1 = 2")
+  expect file.equations.size == 1
+  expect file.definitions[0].name.text == "Net #1"
+
+  terms = file.definitions[0].terms
+  expect terms.map(term => term.is_subtracted) == [false, true]
+  expect terms[0].operand == :accounts(Range { first: 10, last: 19 })
+  expect terms[1].operand is :line(name) and name.text == "Rückgaben"
+  expect terms[1].restrictions[0] is :only_in(names)
+    and names.map(each_name => each_name.text) == ["Sales", "200"]
+  expect terms[1].restrictions[1] == :except(:accounts(Range { first: 15, last: 15 }))
+}
+
+test "a name may begin with a keyword or a digit" {
+  name = each("income", "notes", "lineage", "checké", "401k", "exceptional")
+  expect parse("line A = 1 + {name}").definitions[0].terms[1].operand
+    == :line(Name { text: name, offset: 13 })
+}
+
+test "what could be read in two ways is refused" {
+  hyphen = "write `..` for a range, or put spaces around `-` to subtract"
+  expect refusal("line A = 4000-4999") == "1:14: {hyphen}"
+  expect refusal("line A = 1 in 100-200") == "1:18: {hyphen}"
+  expect refusal("line A = 4000 - 4999") == "accepted"
+  expect refusal("line A = 1..9 except 5 in Sales")
+    == "1:24: add parentheses, to show what this filter applies to"
+  expect refusal("line A = 1..9 except (5 in Sales)") == "accepted"
+  expect refusal("line 4000 = 1") == "1:6: a line's name can't be a number"
+  expect refusal("check 1 = 1 # fine\rcheck 1 = 2") == "1:19: a line has to end with LF or CR LF"
+}
+
+test "a mistake is reported with its place" {
+  expect refusal("line A = 9..1") == "1:10: this range ends before it starts"
+  expect refusal("line A = 1..") == "1:13: {expected_account}"
+  expect refusal("line A = 1000000000000000000") == "1:10: {expected_account}"
+  expect refusal("line A = 99999999999999999999999") == "1:10: {expected_account}"
+  expect refusal("line A = 1 +\nline B = 2") == "2:1: expected an account, a range or a line's name"
+  expect refusal("line A = 1 not Sales") == "1:16: expected `in`"
+  expect refusal("departments A,\ncheck 1 = 1") == "2:1: expected a department"
+  expect refusal("line \"A = 1\n") == "1:12: expected a closing quote"
+  expect refusal("line \" \" = 1") == "1:6: a name can't be blank"
+  expect refusal("line A = (1") == "1:12: expected `)`"
+  expect refusal("line A = 1\n  2").starts_with("2:3: expected `departments`")
+  expect refusal("line A = 4000.10").starts_with("1:14: expected `departments`")
+  expect refusal("line A = {"(".repeat(5000)}").ends_with("the parentheses are nested too deeply")
+}
+
+expect spelled("Payroll") == "Payroll"
+expect spelled("Net income") == "\"Net income\""
+expect spelled("check") == "\"check\""

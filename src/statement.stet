@@ -1,0 +1,172 @@
+// Turns a statement file into formulas. It looks up every name, and orders the lines so that a
+// subtotal comes before whatever uses it.
+import graph
+import scan
+import ./comparison { Sides }
+import ./formulas { Department, Filter, Formulas, Node, NodeId }
+import ./syntax { Definition, Name, Operand, Term, spelled }
+
+pub data Line { name: Text, node: NodeId }
+
+pub data Check { line_number: Int, sides: Sides }
+
+pub data Statement {
+  departments: List<Text>,
+  lines: List<Line>,
+  checks: List<Check>,
+  formulas: Formulas,
+  line_numbers: List<Int>,  // where each node was written
+}
+
+// A file that declares no departments has a single one, with no name.
+pub fn Statement.department_count(self) -> Size {
+  claim result >= 1 and result >= @departments.size
+
+  max(@departments.size, 1)
+}
+
+pub fn read(text: Str) -> Statement {
+  file = syntax.parse(text)
+  var builder = Builder {
+    text,
+    index: scan.LineIndex.new(text),
+    departments: Names.new(text, "department", file.departments),
+    lines: Names.new(text, "line", file.definitions.map(definition => definition.name)),
+  }
+
+  for position in builder.subtotals_first(file.definitions) {
+    builder.line_nodes[position] = builder.add_formula(file.definitions[position].terms)
+  }
+
+  checks = file.equations.map(equation => Check {
+    line_number: builder.index.line_at(equation.offset),
+    sides: Sides {
+      left: builder.add_formula(equation.left),
+      right: builder.add_formula(equation.right),
+    },
+  })
+
+  Statement {
+    departments: builder.departments.positions.keys(),
+    lines: builder.lines.positions.map((name, at) => Line { name, node: builder.line_nodes[at] }),
+    checks,
+    formulas: builder.formulas,
+    line_numbers: builder.line_numbers,
+  }
+}
+
+// The declared names of one kind, each with its position among them.
+type Names { text: Str, kind: Str, positions: Map<Text, Size> }
+
+fn Names.new(text: Str, kind: Str, declared: [Name]) -> Names {
+  var positions = Map<Text, Size>()
+  for position, name in declared {
+    if positions.has(name.text) {
+      fail mistake(text, name, "there's already a {kind} named {spelled(name.text)}")
+    }
+
+    positions[name.text] = position
+  }
+
+  Names { text, kind, positions }
+}
+
+fn Names.position(self, name: Name) -> Size {
+  @positions.get(name.text)
+    else fail mistake(@text, name, "there's no {@kind} named {spelled(name.text)}")
+}
+
+fn mistake(text: Str, name: Name, message: Str) -> scan.ParseError {
+  scan.new(text).error_at(name.offset, message)
+}
+
+type Builder {
+  text: Str,
+  index: scan.LineIndex,
+  departments: Names,
+  lines: Names,
+  line_nodes: Map<Size, NodeId> = Map(),  // by the position of the line
+  formulas: Formulas = Formulas.new(),
+  line_numbers: List<Int> = [],
+}
+
+fn Builder.subtotals_first(self, definitions: [Definition]) -> List<u32> {
+  used = definitions.map(definition => @lines_used(definition.terms))
+  graph.Graph.of_lists(used).reverse_toposort() catch cycle {
+    first = definitions[cycle.nodes[0]].name
+    names = cycle.nodes.map(position => spelled(definitions[position].name.text))
+    fail mistake(@text, first, "{names[0]} depends on itself: {names.join(" > ")} > {names[0]}")
+  }
+}
+
+fn Builder.lines_used(self, terms: [Term]) -> List<Int> {
+  var used = List<Int>()
+  for term in terms {
+    used.append(@lines_in(term.operand))
+    for restriction in term.restrictions {
+      if restriction is :except(excluded) { used.append(@lines_in(excluded)) }
+    }
+  }
+
+  used
+}
+
+fn Builder.lines_in(self, operand: Operand) -> List<Int> {
+  match operand {
+    :accounts(_) => []
+    :line(name) => [@lines.position(name)]
+    :group(terms) => @lines_used(terms)
+  }
+}
+
+fn Builder.add(edit self, take node: Node, term: Term) -> NodeId {
+  @line_numbers.push(@index.line_at(term.offset))
+  @formulas.add(node)
+}
+
+fn Builder.add_formula(edit self, terms: [Term]) -> NodeId {
+  sum = @add_sum(terms)
+  if not terms[0].is_subtracted { return sum }
+
+  zero = @add(:nothing, terms[0])
+  @add(:combined(:minus, zero, sum), terms[0])
+}
+
+// Adds up the terms, with their signs taken relative to the first one's. It sums each half, since
+// expanding a long formula a term at a time would take quadratic time.
+fn Builder.add_sum(edit self, terms: [Term]) -> NodeId {
+  if terms is [only] { return @add_term(only) }
+
+  half = terms.size / 2
+  left = @add_sum(terms[..half])
+  right = @add_sum(terms[half..])
+  has_same_sign = terms[0].is_subtracted == terms[half].is_subtracted
+  @add(:combined(if has_same_sign { :plus } else { :minus }, left, right), terms[half])
+}
+
+fn Builder.add_term(edit self, term: Term) -> NodeId {
+  var id = @add_operand(term.operand, term)
+  for restriction in term.restrictions {
+    node: Node = match restriction {
+      :only_in(names) => :filtered(id, Filter { listed: @listed(names) })
+      :not_in(names) => :filtered(id, Filter { listed: @listed(names), is_negated: true })
+      :except(excluded) => :combined(:without, id, @add_operand(excluded, term))
+    }
+
+    id = @add(node, term)
+  }
+
+  id
+}
+
+fn Builder.add_operand(edit self, operand: Operand, term: Term) -> NodeId {
+  match operand {
+    :accounts(range) => @add(:accounts(range), term)
+    :line(name) => @add(:subtotal(@line_nodes[@lines.position(name)]), term)
+    :group(terms) => @add_formula(terms)
+  }
+}
+
+fn Builder.listed(self, names: [Name]) -> List<Department> {
+  names.map(name => @departments.position(name))
+}

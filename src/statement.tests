@@ -1,0 +1,37 @@
+fn refusal(text: Str) -> Text {
+  _ = read(text) catch e { return "{e.line}:{e.column}: {e.message}" }
+  "accepted"
+}
+
+fn holds(text: Str) -> Bool {
+  loaded = read(text)
+  comparison.compare(loaded.formulas, [loaded.checks[0].sides], loaded.department_count())[0]
+    .is_empty()
+}
+
+test "signs carry through parentheses and subtotals, in any order of lines" {
+  expect holds("check A = 1 - 2 + 3  line A = 1 - B  line B = 2 - C  line C = 3")
+  expect holds("check -(1 - 2 - 3 + 4 - 5) = 2..3 + 5 - (1 + 4)")
+  expect not holds("check -1 = 1")
+}
+
+test "a filter or an exclusion applies to the term before it" {
+  expect holds("departments A, B  check 1 + 2 in A = 1 in B + 1..2 not in B")
+  expect holds("check 1..5 + 1..9 except 1..5 except 9 = 1..8")
+  expect holds("check (1..5 + 1..9) except Low = 6..9  line Low = -1..5")
+}
+
+test "a name has to be declared exactly once" {
+  expect refusal("line A = Payrol") == "1:10: there's no line named Payrol"
+  expect refusal("check 1 = 1 except \"No such\"") == "1:20: there's no line named \"No such\""
+  expect refusal("departments Sales\nline A = 1 not in sales")
+    == "2:19: there's no department named sales"
+  expect refusal("line A = 1\nline \"A\" = 2") == "2:6: there's already a line named A"
+  expect refusal("departments A, B\ndepartments A") == "2:13: there's already a department named A"
+}
+
+test "a line can't depend on itself" {
+  expect refusal("line A = A") == "1:6: A depends on itself: A > A"
+  expect refusal("line A = 1 + (B)\nline B = 2 except C\nline C = A")
+    == "1:6: A depends on itself: A > B > C > A"
+}

@@ -8,6 +8,12 @@ pub type Account = Int where 0 <= it <= max_account
 // Both ends are included.
 pub data Range { first: Account, last: Account } where first <= last
 
+pub Range is Shown {
+  fn text(self) -> Text {
+    if @first == @last { "{@first}" } else { "{@first}..{@last}" }
+  }
+}
+
 pub fn Range.has(self, account: Account) -> Bool { @first <= account <= @last }
 
 // The weight holds from this account up to the next step.

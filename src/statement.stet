@@ -2,13 +2,14 @@
 // subtotal comes before whatever uses it.
 import graph
 import scan
-import ./comparison { Sides }
+import ./comparison { Difference, Sides, are_complete, are_real }
+import ./coverage { Account }
 import ./formulas { Department, Filter, Formulas, Node, NodeId }
 import ./syntax { Definition, Name, Operand, Term, spelled }
 
 pub data Line { name: Text, node: NodeId }
 
-pub data Check { line_number: Int, sides: Sides }
+pub data Check { line_number: Int, sides: Sides, left_label: Text, right_label: Text }
 
 pub data Statement {
   departments: List<Text>,
@@ -23,6 +24,33 @@ pub fn Statement.department_count(self) -> Size {
   claim result >= 1 and result >= @departments.size
 
   max(@departments.size, 1)
+}
+
+// The spec's meaning of "equal".
+pub spec fn Statement.holds(self, check: Check) -> Bool {
+  every department: Department, account: Account {
+    if department < @department_count() {
+      @formulas.weight(check.sides.left, account, department)
+        == @formulas.weight(check.sides.right, account, department)
+    }
+  }
+}
+
+// Returns each check's differences.
+pub fn Statement.differences(self) -> List<List<Difference>> {
+  claim if succeeds { result.size == @checks.size }
+  claim if succeeds {
+    every at, check in @checks {
+      are_real(result[at], @formulas, check.sides, @department_count())
+        and are_complete(result[at], @formulas, check.sides, @department_count())
+    }
+  }
+
+  claim if succeeds {
+    every at, check in @checks { result[at].is_empty() == @holds(check) }
+  }
+
+  comparison.compare(@formulas, @checks.map(check => check.sides), @department_count())
 }
 
 pub fn read(text: Str) -> Statement {
@@ -44,6 +72,8 @@ pub fn read(text: Str) -> Statement {
       left: builder.add_formula(equation.left),
       right: builder.add_formula(equation.right),
     },
+    left_label: short_label(equation.left) else "the left side",
+    right_label: short_label(equation.right) else "the right side",
   })
 
   Statement {
@@ -53,6 +83,13 @@ pub fn read(text: Str) -> Statement {
     formulas: builder.formulas,
     line_numbers: builder.line_numbers,
   }
+}
+
+// A formula that's just one line or one range can go by that.
+fn short_label(terms: [Term]) -> Text? {
+  [term] = terms else return none
+  if term.is_subtracted or not term.restrictions.is_empty() { return none }
+  term.operand.label()
 }
 
 // The declared names of one kind, each with its position among them.

@@ -3,11 +3,7 @@ fn refusal(text: Str) -> Text {
   "accepted"
 }
 
-fn holds(text: Str) -> Bool {
-  loaded = read(text)
-  comparison.compare(loaded.formulas, [loaded.checks[0].sides], loaded.department_count())[0]
-    .is_empty()
-}
+fn holds(text: Str) -> Bool { read(text).differences()[0].is_empty() }
 
 test "signs carry through parentheses and subtotals, in any order of lines" {
   expect holds("check A = 1 - 2 + 3  line A = 1 - B  line B = 2 - C  line C = 3")

@@ -8,6 +8,15 @@ pub data Name { text: Text, offset: Size }
 
 pub type Operand = accounts(Range) | line(Name) | group(List<Term>)
 
+// Returns the operand as it's written, unless it's a group.
+pub fn Operand.label(self) -> Text? {
+  match self {
+    :accounts(range) => "{range}"
+    :line(name) => spelled(name.text)
+    :group(_) => none
+  }
+}
+
 pub type Restriction = only_in(List<Name>) | not_in(List<Name>) | except(Operand)
 
 pub data Term {

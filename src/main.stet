@@ -5,13 +5,15 @@ import printf
 import system
 import ./formulas { WeightOverflow }
 import ./report { Report }
-import ./statement { Statement }
+import ./statement { Line, Statement }
+import ./syntax { spelled }
 
 const byte_order_mark = "\u{FEFF}"
 
 // Checks that a financial statement's definitions count every account once.
 type Command =
   | check(file: cli.File)  // prove the file's checks, or show the accounts that differ
+  | expand(file: cli.File, lines: List<Text>)  // show the weights of some lines, or of all
 
 Command is cli.Cli
 
@@ -37,6 +39,7 @@ fn main() -> u8 {
 fn run(command: Command) -> Exit {
   match command {
     :check(file) => run_checks(file)
+    :expand(file, names) => expand_lines(file, names)
   }
 }
 
@@ -49,6 +52,19 @@ fn run_checks(file: cli.File) -> Exit {
   differences = loaded.differences() catch e { fail overflow(file, loaded, e) }
   print(Report { file_name: shown(file), statement: loaded }.of_checks(differences))
   if differences.all(found => found.is_empty()) { :success } else { :not_equal }
+}
+
+fn expand_lines(file: cli.File, names: [Text]) -> Exit {
+  loaded = read_statement(file)
+  named: List<Line> = names.map(name => {
+    loaded.lines.first_where(line => line.name == name)
+      else fail Failure { message: "{shown(file)}: there's no line named {spelled(name)}" }
+  })
+
+  lines = if names.is_empty() { loaded.lines } else { named }
+  regions = loaded.regions(lines) catch e { fail overflow(file, loaded, e) }
+  print(Report { file_name: shown(file), statement: loaded }.of_lines(lines, regions))
+  :success
 }
 
 fn read_statement(file: cli.File) -> Statement {

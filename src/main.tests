@@ -51,11 +51,42 @@ test "each kind of difference is named, with its accounts and departments" with 
   expect_run("check in", text, CommandResult { exit_code: 1, stdout })
 }
 
+test "expand shows the weights of all lines, or of those named" with scenarios {
+  text = """
+    departments Sales, Admin
+    line "Net income" = 4000..4999 - Costs
+    line Costs = 6000..6999 + 6500 in Admin
+    line Nil = Costs - Costs
+    """
+  net_income = """
+    "Net income"
+      +1 accounts 4000..4999 in every department
+      -1 accounts 6000..6499 in Admin
+      -1 accounts 6000..6999 in Sales
+      -2 account 6500 in Admin
+      -1 accounts 6501..6999 in Admin
+
+    """
+  costs = """
+    Costs
+      +1 accounts 6000..6499 in Admin
+      +1 accounts 6000..6999 in Sales
+      +2 account 6500 in Admin
+      +1 accounts 6501..6999 in Admin
+
+    """
+  nil = "Nil\n  counts no account\n"
+  (arguments, stdout) =
+    each(("expand in", "{net_income}{costs}{nil}"), ("expand in Nil Costs", "{nil}{costs}"))
+  expect_run(arguments, text, CommandResult { stdout })
+}
+
 test "a file that can't be checked never passes" with scenarios {
   (arguments, text, message) = each(
     ("check other", "", "other: no such file or folder"),
     ("check in", "line A = 1", "in: there's no `check` in it"),
     ("check in", "check 1 = 1\nline A = B", "in:2:10: there's no line named B"),
+    ("expand in A B", "line A = 1", "in: there's no line named B"),
   )
   expect_run(arguments, text, refused(message))
 }
@@ -64,7 +95,11 @@ test "a weight that overflows is refused, and doesn't wrap around to 0" with sce
   var text = "line L0 = 1\n"
   for level in 1..=64 { text.add("line L{level} = L{level - 1} + L{level - 1}\n") }
   text.add("check L64 = 1 - 1")
-  expect_run("check in", text, refused("in:64: a weight here doesn't fit in 64 bits"))
+  expect_run(
+    each("check in", "expand in"),
+    text,
+    refused("in:64: a weight here doesn't fit in 64 bits"),
+  )
 }
 
 test "a reader that goes away ends the tool with 141" with scenarios {

@@ -1,7 +1,7 @@
 // Words the results for people.
 import ./comparison { Difference }
 import ./formulas { Department }
-import ./statement { Check, Statement }
+import ./statement { Check, Line, Statement }
 import ./syntax { spelled }
 
 // `file_name` goes before each line number.
@@ -21,6 +21,18 @@ pub fn Report.of_checks(self, differences: [List<Difference>]) -> Text {
   equal = differences.count(found => found.is_empty())
   checks = differences.size.with_noun("check", "checks")
   out + "{checks}: {equal} equal, {differences.size - equal} not equal\n"
+}
+
+// `regions` has a list for each of the lines.
+pub fn Report.of_lines(self, lines: [Line], regions: [List<Difference>]) -> Text {
+  var out = ""
+  for at, line in lines {
+    out.add("{spelled(line.name)}\n")
+    if regions[at].is_empty() { out.add("  counts no account\n") }
+    for region in regions[at] { out.add("  {signed(region.span.left)} {@region(region)}\n") }
+  }
+
+  out
 }
 
 fn Report.finding(self, check: Check, difference: Difference) -> Text {

@@ -53,6 +53,18 @@ pub fn Statement.differences(self) -> List<List<Difference>> {
   comparison.compare(@formulas, @checks.map(check => check.sides), @department_count())
 }
 
+// Returns the regions that each of these lines counts, as its differences from an empty formula.
+// The line's weight is each span's left one.
+pub fn Statement.regions(self, lines: [Line]) -> List<List<Difference>> {
+  var all = copy @formulas
+  zero = all.add(:nothing)
+  comparison.compare(
+    all,
+    lines.map(line => Sides { left: line.node, right: zero }),
+    @department_count(),
+  )
+}
+
 pub fn read(text: Str) -> Statement {
   file = syntax.parse(text)
   var builder = Builder {

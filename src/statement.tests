@@ -1,3 +1,5 @@
+import ./model { Sample }
+
 fn refusal(text: Str) -> Text {
   _ = read(text) catch e { return "{e.line}:{e.column}: {e.message}" }
   "accepted"
@@ -30,4 +32,52 @@ test "a line can't depend on itself" {
   expect refusal("line A = A") == "1:6: A depends on itself: A > A"
   expect refusal("line A = 1 + (B)\nline B = 2 except C\nline C = A")
     == "1:6: A depends on itself: A > B > C > A"
+}
+
+// The two weights of each region that has this pair.
+fn weights_at(regions: [Difference], account: Account, department: Department) -> List<(Int, Int)> {
+  regions
+    .filter(region => region.span.accounts.has(account) and region.departments.has(department))
+    .map(region => (region.span.left, region.span.right))
+}
+
+test "each pair is in just the regions that the model says, and never in two" {
+  sample = Sample.new(each(0..300))
+  loaded = read(sample.text)
+  differences = loaded.differences()
+  regions = loaded.regions(loaded.lines)
+  for account in 0..model.account_count {
+    for department in 0..model.department_count {
+      left = sample.weight(sample.left(), account, department)
+      right = sample.weight(sample.right(), account, department)
+      differing: List<(Int, Int)> = if left == right { [] } else { [(left, right)] }
+      expect weights_at(differences[0], account, department) == differing
+
+      counted: List<(Int, Int)> = if left == 0 { [] } else { [(left, 0)] }
+      expect weights_at(regions[sample.left()], account, department) == counted
+    }
+  }
+}
+
+const all_the_syntax = """
+  departments A, 20 # two
+  line "B c" = -1..5 not in A except (2 in 20)
+  check ("B c" + 7) in A, 20 = 3
+  """
+
+test "a damaged file is checked or refused, with no panic" {
+  at = each(0..all_the_syntax.size)
+  before = all_the_syntax[..at]
+  after = all_the_syntax[at + 1..]
+  var damaged: List<Text> = [before, "{before}{after}"]
+  for char in "\"()-+=,.#9é\n\r ".chars { damaged.push("{before}{char}{after}") }
+
+  for text in damaged {
+    loaded = read(text) catch e {
+      expect e.offset <= text.size
+      continue
+    }
+
+    expect loaded.differences().size == loaded.checks.size
+  }
 }

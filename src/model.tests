@@ -1,0 +1,112 @@
+// Random statements, and what they mean. The meaning is worked out for one account and department
+// at a time, from the spec's words, and uses none of the program's code.
+import random
+
+// No formula names the last account or the last department, which stand for the unused ones.
+pub const account_count = 9
+pub const department_count = 4
+
+type Operand = accounts(Int, Int) | line(Int) | group(List<Term>)
+
+data Term {
+  sign: Int,
+  operand: Operand,
+  listed: List<Int>,  // empty if there's no filter
+  is_negated: Bool,
+  excluded: List<Operand>,
+}
+
+// A statement whose only check is that its last two lines are equal.
+pub type Sample { pub readonly text: Text, lines: List<List<Term>>, rng: random.Rng }
+
+pub fn Sample.new(seed: Int) -> Sample {
+  var sample = Sample {
+    text: "departments D0, D1, D2, D3\n",
+    lines: [],
+    rng: random.new(u64(seed)),
+  }
+
+  for line in 0..2 + sample.rng.below(4) {
+    sample.text.add("line L{line} =")
+    terms = sample.write_formula(2)
+    sample.lines.push(terms)
+    sample.text.add("\n")
+  }
+
+  sample.text.add("check L{sample.left()} = L{sample.right()}\n")
+  sample
+}
+
+pub fn Sample.left(self) -> Int { @lines.size - 1 }
+
+pub fn Sample.right(self) -> Int { @lines.size - 2 }
+
+fn Sample.write_formula(edit self, depth: Int) -> List<Term> {
+  var terms = List<Term>()
+  for _ in 0..1 + @rng.below(3 + depth) {
+    sign = if @rng.below(3) == 0 { -1 } else { 1 }
+    @text.add(if sign < 0 { "\n- " } else { "\n+ " })
+    operand = @write_operand(depth)
+
+    listed = List.filled_by(@few(), _ => @rng.below(department_count - 1))
+    is_negated = @rng.below(2) == 0
+    if not listed.is_empty() {
+      @text.add(if is_negated { " not in " } else { " in " })
+      @text.add(listed.map(department => "D{department}").join(", "))
+    }
+
+    excluded = List.filled_by(@few(), _ => {
+      @text.add(" except ")
+      @write_operand(depth)
+    })
+
+    terms.push(Term { sign, operand, listed, is_negated, excluded })
+  }
+
+  terms
+}
+
+fn Sample.few(edit self) -> Size { [0, 0, 0, 0, 1, 2][@rng.below(6)] }
+
+fn Sample.write_operand(edit self, depth: Int) -> Operand {
+  choice = @rng.below(6)
+  if choice == 0 and depth > 0 {
+    @text.add("(")
+    terms = @write_formula(depth - 1)
+    @text.add(")")
+    :group(terms)
+  } else if choice <= 2 and not @lines.is_empty() {
+    line = @rng.below(@lines.size)
+    @text.add("L{line}")
+    :line(line)
+  } else {
+    first = @rng.below(account_count - 1)
+    last = first + @rng.below(account_count - 1 - first)
+    @text.add(if first == last { "{first}" } else { "{first}..{last}" })
+    :accounts(first, last)
+  }
+}
+
+// The line's total if this pair's balance is 1 and every other is 0.
+pub fn Sample.weight(self, line: Int, account: Int, department: Int) -> Int {
+  @total(:line(line), account, department)
+}
+
+fn Sample.total(self, operand: Operand, account: Int, department: Int) -> Int {
+  match operand {
+    :accounts(first, last) => if first <= account <= last { 1 } else { 0 }
+    :line(line) => @total(:group(@lines[line]), account, department)
+    :group(terms) => terms.sum(term => {
+      if @admits(term, account, department) {
+        term.sign * @total(term.operand, account, department)
+      } else {
+        0
+      }
+    })
+  }
+}
+
+fn Sample.admits(self, term: Term, account: Int, department: Int) -> Bool {
+  (term.listed.is_empty() or term.listed.has(department) != term.is_negated)
+    and term.excluded.all(excluded => @total(excluded, account, department) == 0)
+}

@@ -77,6 +77,20 @@ fn Coverage.stretch_end(self, stretch: Size) -> Int {
   if stretch < @steps.size { @steps[stretch].from } else { max_account + 1 }
 }
 
+// Returns the parts of a range whose weight isn't 0.
+pub fn Coverage.counted_within(self, range: Range) -> List<Range> {
+  var parts = List<Range>(), first = Int(range.first)
+  var stretch = Size(@steps.partition_point(step => step.from <= range.first))
+  while first <= range.last {
+    end = min(@stretch_end(stretch), range.last + 1)
+    if @stretch_weight(stretch) != 0 { parts.push(Range { first, last: end - 1 }) }
+    first = end
+    stretch += 1
+  }
+
+  parts
+}
+
 proof fn stretch_is_level(steps: [Step], stretch: Int) {
   require is_rising(steps), 0 <= stretch <= steps.size
   claim every account: Account {

@@ -32,6 +32,15 @@ pub fn Node.is_built_on_first(self, count: Size) -> Bool {
   }
 }
 
+// The nodes whose accounts this one may count. What's after `except` isn't among them.
+pub fn Node.contributors(self) -> List<NodeId> {
+  match self {
+    :nothing | :accounts(_) => []
+    :subtotal(inner) | :filtered(inner, _) | :combined(:without, inner, _) => [inner]
+    :combined(:plus | :minus, left, right) => [left, right]
+  }
+}
+
 pub type Formulas { pub readonly nodes: List<Node> }
   claim every id, node in @nodes { node.is_built_on_first(id) }
 

@@ -3,6 +3,7 @@ import cli
 import io
 import printf
 import system
+import ./findings
 import ./formulas { WeightOverflow }
 import ./report { Report }
 import ./statement { Line, Statement }
@@ -50,7 +51,8 @@ fn run_checks(file: cli.File) -> Exit {
   }
 
   differences = loaded.differences() catch e { fail overflow(file, loaded, e) }
-  print(Report { file_name: shown(file), statement: loaded }.of_checks(differences))
+  explained = findings.explain(loaded, differences) catch e { fail overflow(file, loaded, e) }
+  print(Report { file_name: shown(file), statement: loaded }.of_checks(explained))
   if differences.all(found => found.is_empty()) { :success } else { :not_equal }
 }
 
@@ -79,7 +81,7 @@ fn read_text(file: cli.File) -> Text {
 }
 
 fn overflow(file: cli.File, loaded: Statement, cause: WeightOverflow) -> Failure {
-  line_number = loaded.line_numbers[cause.node]
+  line_number = loaded.origins[cause.node].line_number
   Failure { message: "{shown(file)}:{line_number}: a weight here doesn't fit in 64 bits" }
 }
 

@@ -35,14 +35,20 @@ test "each kind of difference is named, with its accounts and departments" with 
       Omission: account 20 in every department
         Total has weight 0
         10..30 has weight +1
+          in:5: the right side adds 10..30
 
       Double counting: accounts 25..26 in every department but "Head office"
         Total has weight +2
+          in:2: Total adds 21..29
+          in:3: Total adds 25..26
         10..30 has weight +1
+          in:5: the right side adds 10..30
 
       Opposite signs: account 30 in A, C
         Total has weight -1
+          in:4: Total subtracts 30
         10..30 has weight +1
+          in:5: the right side adds 10..30
 
     in:6: equal: the left side and the right side
     2 checks: 1 equal, 1 not equal

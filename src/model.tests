@@ -9,6 +9,7 @@ pub const department_count = 4
 type Operand = accounts(Int, Int) | line(Int) | group(List<Term>)
 
 data Term {
+  line_number: Int,  // each term starts a line of the text
   sign: Int,
   operand: Operand,
   listed: List<Int>,  // empty if there's no filter
@@ -46,6 +47,7 @@ fn Sample.write_formula(edit self, depth: Int) -> List<Term> {
   for _ in 0..1 + @rng.below(3 + depth) {
     sign = if @rng.below(3) == 0 { -1 } else { 1 }
     @text.add(if sign < 0 { "\n- " } else { "\n+ " })
+    line_number = @text.count("\n") + 1
     operand = @write_operand(depth)
 
     listed = List.filled_by(@few(), _ => @rng.below(department_count - 1))
@@ -60,7 +62,7 @@ fn Sample.write_formula(edit self, depth: Int) -> List<Term> {
       @write_operand(depth)
     })
 
-    terms.push(Term { sign, operand, listed, is_negated, excluded })
+    terms.push(Term { line_number, sign, operand, listed, is_negated, excluded })
   }
 
   terms
@@ -109,4 +111,36 @@ fn Sample.total(self, operand: Operand, account: Int, department: Int) -> Int {
 fn Sample.admits(self, term: Term, account: Int, department: Int) -> Bool {
   (term.listed.is_empty() or term.listed.has(department) != term.is_negated)
     and term.excluded.all(excluded => @total(excluded, account, department) == 0)
+}
+
+// The line numbers of the ranges and subtotals on every route by which this pair gets into the
+// line.
+pub fn Sample.sources(self, line: Int, account: Int, department: Int) -> List<Int> {
+  @routes(@lines[line], account, department)
+}
+
+fn Sample.routes(self, terms: [Term], account: Int, department: Int) -> List<Int> {
+  var found = List<Int>()
+  for term in terms {
+    if not @admits(term, account, department) { continue }
+
+    below = @routes(@terms_in(term.operand), account, department)
+    is_subtotal_on_route = term.operand is :line(_) and not below.is_empty()
+    if has_account(term.operand, account) or is_subtotal_on_route { found.push(term.line_number) }
+    found.append(below)
+  }
+
+  found
+}
+
+fn Sample.terms_in(self, operand: Operand) -> List<Term> {
+  match operand {
+    :accounts(_, _) => []
+    :line(line) => @lines[line]
+    :group(terms) => terms
+  }
+}
+
+fn has_account(operand: Operand, account: Int) -> Bool {
+  operand is :accounts(first, last) and first <= account <= last
 }

@@ -1,26 +1,27 @@
 // Words the results for people.
 import ./comparison { Difference }
-import ./formulas { Department }
+import ./findings { Causes, Finding }
+import ./formulas { Department, NodeId }
 import ./statement { Check, Line, Statement }
 import ./syntax { spelled }
 
 // `file_name` goes before each line number.
 pub data Report { file_name: Str, statement: read Statement }
 
-// `differences` has a list for each of the statement's checks.
-pub fn Report.of_checks(self, differences: [List<Difference>]) -> Text {
+// `findings` has a list for each of the statement's checks.
+pub fn Report.of_checks(self, findings: [List<Finding>]) -> Text {
   var out = ""
   for at, check in @statement.checks {
-    found = differences[at]
+    found = findings[at]
     verdict = if found.is_empty() { "equal" } else { "NOT EQUAL" }
     out.add("{@place(check.line_number)}: {verdict}: {check.left_label} and {check.right_label}\n")
-    for difference in found { out.add("\n{@finding(check, difference)}") }
+    for finding in found { out.add("\n{@finding(check, finding)}") }
     if not found.is_empty() { out.add("\n") }
   }
 
-  equal = differences.count(found => found.is_empty())
-  checks = differences.size.with_noun("check", "checks")
-  out + "{checks}: {equal} equal, {differences.size - equal} not equal\n"
+  equal = findings.count(found => found.is_empty())
+  checks = findings.size.with_noun("check", "checks")
+  out + "{checks}: {equal} equal, {findings.size - equal} not equal\n"
 }
 
 // `regions` has a list for each of the lines.
@@ -35,11 +36,27 @@ pub fn Report.of_lines(self, lines: [Line], regions: [List<Difference>]) -> Text
   out
 }
 
-fn Report.finding(self, check: Check, difference: Difference) -> Text {
-  span = difference.span
-  var out = "  {kind(span.left, span.right)}: {@region(difference)}\n"
-  out.add("    {check.left_label} has weight {signed(span.left)}\n")
-  out.add("    {check.right_label} has weight {signed(span.right)}\n")
+fn Report.finding(self, check: Check, finding: Finding) -> Text {
+  span = finding.difference.span
+  var out = "  {kind(span.left, span.right)}: {@region(finding.difference)}\n"
+  out.add(@side(check.left_label, span.left, finding.left))
+  out.add(@side(check.right_label, span.right, finding.right))
+  out
+}
+
+fn Report.side(self, label: Str, weight: Int, causes: Causes) -> Text {
+  "    {label} has weight {signed(weight)}\n{@terms(causes.sources)}"
+}
+
+fn Report.terms(self, nodes: [NodeId]) -> Text {
+  var out = ""
+  for id in nodes {
+    origin = @statement.origins[id]
+    if origin.description is some(description) {
+      out.add("      {@place(origin.line_number)}: {description}\n")
+    }
+  }
+
   out
 }
 

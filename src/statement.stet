@@ -7,16 +7,22 @@ import ./coverage { Account }
 import ./formulas { Department, Filter, Formulas, Node, NodeId }
 import ./syntax { Definition, Name, Operand, Term, spelled }
 
+const left_side = "the left side"
+const right_side = "the right side"
+
 pub data Line { name: Text, node: NodeId }
 
 pub data Check { line_number: Int, sides: Sides, left_label: Text, right_label: Text }
+
+// Where a node was written. A range or a subtotal has a description, such as "Payroll adds 6000".
+pub data Origin { line_number: Int, description: Text? }
 
 pub data Statement {
   departments: List<Text>,
   lines: List<Line>,
   checks: List<Check>,
   formulas: Formulas,
-  line_numbers: List<Int>,  // where each node was written
+  origins: List<Origin>,  // one for each node
 }
 
 // A file that declares no departments has a single one, with no name.
@@ -75,17 +81,19 @@ pub fn read(text: Str) -> Statement {
   }
 
   for position in builder.subtotals_first(file.definitions) {
-    builder.line_nodes[position] = builder.add_formula(file.definitions[position].terms)
+    definition = file.definitions[position]
+    scope = Scope { owner: spelled(definition.name.text) }
+    builder.line_nodes[position] = builder.add_formula(definition.terms, scope)
   }
 
   checks = file.equations.map(equation => Check {
     line_number: builder.index.line_at(equation.offset),
     sides: Sides {
-      left: builder.add_formula(equation.left),
-      right: builder.add_formula(equation.right),
+      left: builder.add_side(equation.left, left_side),
+      right: builder.add_side(equation.right, right_side),
     },
-    left_label: short_label(equation.left) else "the left side",
-    right_label: short_label(equation.right) else "the right side",
+    left_label: lone_operand(equation.left)?.label() else left_side,
+    right_label: lone_operand(equation.right)?.label() else right_side,
   })
 
   Statement {
@@ -93,15 +101,15 @@ pub fn read(text: Str) -> Statement {
     lines: builder.lines.positions.map((name, at) => Line { name, node: builder.line_nodes[at] }),
     checks,
     formulas: builder.formulas,
-    line_numbers: builder.line_numbers,
+    origins: builder.origins,
   }
 }
 
-// A formula that's just one line or one range can go by that.
-fn short_label(terms: [Term]) -> Text? {
+// Returns a formula's operand, if there's no more to the formula than that.
+fn lone_operand(terms: [Term]) -> Operand? {
   [term] = terms else return none
   if term.is_subtracted or not term.restrictions.is_empty() { return none }
-  term.operand.label()
+  term.operand
 }
 
 // The declared names of one kind, each with its position among them.
@@ -136,7 +144,7 @@ type Builder {
   lines: Names,
   line_nodes: Map<Size, NodeId> = Map(),  // by the position of the line
   formulas: Formulas = Formulas.new(),
-  line_numbers: List<Int> = [],
+  origins: List<Origin> = [],
 }
 
 fn Builder.subtotals_first(self, definitions: [Definition]) -> List<u32> {
@@ -168,13 +176,24 @@ fn Builder.lines_in(self, operand: Operand) -> List<Int> {
   }
 }
 
-fn Builder.add(edit self, take node: Node, term: Term) -> NodeId {
-  @line_numbers.push(@index.line_at(term.offset))
+// What a term is written in: a line or a side of a check, and any parentheses that are subtracted.
+data Scope { owner: Text, is_subtracted: Bool = false }
+
+fn Builder.add(edit self, take node: Node, term: Term, take description: Text? = none) -> NodeId {
+  @origins.push(Origin { line_number: @index.line_at(term.offset), description })
   @formulas.add(node)
 }
 
-fn Builder.add_formula(edit self, terms: [Term]) -> NodeId {
-  sum = @add_sum(terms)
+// A side that only names a line is that line, so its explanation starts with the line's own terms.
+fn Builder.add_side(edit self, terms: [Term], owner: Str) -> NodeId {
+  if lone_operand(terms) is some(:line(name)) { return @line_node(name) }
+  @add_formula(terms, Scope { owner })
+}
+
+fn Builder.line_node(self, name: Name) -> NodeId { @line_nodes[@lines.position(name)] }
+
+fn Builder.add_formula(edit self, terms: [Term], scope: Scope) -> NodeId {
+  sum = @add_sum(terms, scope)
   if not terms[0].is_subtracted { return sum }
 
   zero = @add(:nothing, terms[0])
@@ -183,23 +202,23 @@ fn Builder.add_formula(edit self, terms: [Term]) -> NodeId {
 
 // Adds up the terms, with their signs taken relative to the first one's. It sums each half, since
 // expanding a long formula a term at a time would take quadratic time.
-fn Builder.add_sum(edit self, terms: [Term]) -> NodeId {
-  if terms is [only] { return @add_term(only) }
+fn Builder.add_sum(edit self, terms: [Term], scope: Scope) -> NodeId {
+  if terms is [only] { return @add_term(only, scope) }
 
   half = terms.size / 2
-  left = @add_sum(terms[..half])
-  right = @add_sum(terms[half..])
+  left = @add_sum(terms[..half], scope)
+  right = @add_sum(terms[half..], scope)
   has_same_sign = terms[0].is_subtracted == terms[half].is_subtracted
   @add(:combined(if has_same_sign { :plus } else { :minus }, left, right), terms[half])
 }
 
-fn Builder.add_term(edit self, term: Term) -> NodeId {
-  var id = @add_operand(term.operand, term)
+fn Builder.add_term(edit self, term: Term, scope: Scope) -> NodeId {
+  var id = @add_operand(term.operand, term, scope)
   for restriction in term.restrictions {
     node: Node = match restriction {
       :only_in(names) => :filtered(id, Filter { listed: @listed(names) })
       :not_in(names) => :filtered(id, Filter { listed: @listed(names), is_negated: true })
-      :except(excluded) => :combined(:without, id, @add_operand(excluded, term))
+      :except(excluded) => :combined(:without, id, @add_operand(excluded, term, scope))
     }
 
     id = @add(node, term)
@@ -208,11 +227,13 @@ fn Builder.add_term(edit self, term: Term) -> NodeId {
   id
 }
 
-fn Builder.add_operand(edit self, operand: Operand, term: Term) -> NodeId {
+fn Builder.add_operand(edit self, operand: Operand, term: Term, scope: Scope) -> NodeId {
+  is_subtracted = term.is_subtracted != scope.is_subtracted
+  action = "{scope.owner} {if is_subtracted { "subtracts" } else { "adds" }}"
   match operand {
-    :accounts(range) => @add(:accounts(range), term)
-    :line(name) => @add(:subtotal(@line_nodes[@lines.position(name)]), term)
-    :group(terms) => @add_formula(terms)
+    :accounts(range) => @add(:accounts(range), term, "{action} {range}")
+    :line(name) => @add(:subtotal(@line_node(name)), term, "{action} {spelled(name.text)}")
+    :group(terms) => @add_formula(terms, Scope { ..scope, is_subtracted })
   }
 }
 

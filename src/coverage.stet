@@ -16,6 +16,8 @@ pub Range is Shown {
 
 pub fn Range.has(self, account: Account) -> Bool { @first <= account <= @last }
 
+pub fn Range.overlaps(self, other: Range) -> Bool { @first <= other.last and other.first <= @last }
+
 // The weight holds from this account up to the next step.
 data Step { from: Account, weight: Int }
 

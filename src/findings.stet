@@ -1,57 +1,85 @@
 // Traces each difference back to the terms that caused it. The verdict doesn't depend on this.
-import ./comparison { Difference }
+import ./comparison { Difference, Sides }
 import ./coverage { Coverage, Operator, Range }
 import ./formulas { Department, Node, NodeId }
 import ./statement { Statement }
 
 // Why one side of a check has its weight in a region.
 pub data Causes {
-  // The nodes by which any of the region's pairs get in, each subtotal before its own terms.
-  sources: List<NodeId>,
+  // The ranges and subtotals by which any of the region's pairs get in, each subtotal before its
+  // own terms.
+  sources: List<NodeId> = [],
+
+  // If the weight is 0, the filters and exclusions that stop any of them.
+  barriers: List<NodeId> = [],
+
+  // If none of the side's ranges has the accounts, the ranges that they fall between.
+  range_below: NodeId? = none,
+  range_above: NodeId? = none,
 }
 
 pub data Finding { difference: Difference, left: Causes, right: Causes }
 
 // Explains the differences of each of the statement's checks.
 pub fn explain(loaded: Statement, differences: [List<Difference>]) -> List<List<Finding>> {
-  var trails = differences.map(found => found.map(_ => (Trail {}, Trail {})))
-  for department, positions in by_department(differences) {
-    reach = Reach.new(loaded, department)
-    for (check, at) in positions {
-      sides = loaded.checks[check].sides
-      span = differences[check][at].span
-      edit pair = trails[check][at]
-      pair.0.follow(reach, sides.left, span.accounts)
-      pair.1.follow(reach, sides.right, span.accounts)
-    }
+  nodes = loaded.formulas.nodes
+  var inquiries = Map<Size, Inquiry>(), departments = Set<Department>()
+  for check, found in differences {
+    if found.is_empty() { continue }
+    inquiries[check] = Inquiry.new(nodes, loaded.checks[check].sides, found)
+    for difference in found { departments.extend(difference.departments) }
   }
 
-  nodes = loaded.formulas.nodes
-  List.filled_by(differences.size, check => {
-    sides = loaded.checks[check].sides
-    List.filled_by(differences[check].size, at => {
-      (left, right) = trails[check][at]
-      Finding {
-        difference: differences[check][at],
-        left: left.causes(nodes, sides.left),
-        right: right.causes(nodes, sides.right),
-      }
-    })
-  })
+  // A department's reach is as costly as its expansion, so all the checks share it.
+  for department in departments {
+    reach = Reach.new(loaded, department)
+    for _, edit inquiry in inquiries { inquiry.search(reach, department) }
+  }
+
+  List.filled_by(differences.size, check => inquiries.get(check)?.findings(nodes) else [])
 }
 
-// Returns the positions of each department's differences, so that it's only expanded once more.
-fn by_department(differences: [List<Difference>]) -> Map<Department, List<(Size, Size)>> {
-  var positions = Map<Department, List<(Size, Size)>>()
-  for check, found in differences {
-    for at, difference in found {
-      for department in difference.departments {
-        positions.get_or_insert(department, []).push((check, at))
-      }
+// The search for the causes of one check's differences.
+type Inquiry {
+  differences: [Difference],
+  by_department: Map<Department, List<Size>>,  // positions in `differences`
+  left: Side,
+  right: Side,
+  trails: List<(Trail, Trail)>,  // the left and right one for each difference
+}
+
+fn Inquiry.new(nodes: [Node], sides: Sides, differences: [Difference]) -> Inquiry {
+  var by_department = Map<Department, List<Size>>()
+  for at, difference in differences {
+    for department in difference.departments {
+      by_department.get_or_insert(department, []).push(at)
     }
   }
 
-  positions
+  left = Side.new(nodes, sides.left)
+  right = Side.new(nodes, sides.right)
+  trails = differences.map(difference => {
+    span = difference.span
+    (Trail.new(left, span.accounts, span.left), Trail.new(right, span.accounts, span.right))
+  })
+
+  Inquiry { differences, by_department, left, right, trails }
+}
+
+fn Inquiry.search(edit self, reach: Reach, department: Department) {
+  positions = @by_department.get(department) else return
+  for at in positions {
+    @trails[at].0.search(reach, @left)
+    @trails[at].1.search(reach, @right)
+  }
+}
+
+fn Inquiry.findings(self, nodes: [Node]) -> List<Finding> {
+  List.filled_by(@differences.size, at => Finding {
+    difference: @differences[at],
+    left: @trails[at].0.causes(nodes, @left),
+    right: @trails[at].1.causes(nodes, @right),
+  })
 }
 
 // The accounts that get into each node in one department. Each has the weight 1, so an account
@@ -84,24 +112,92 @@ fn combine_sets(operator: Operator, left: Coverage, right: Coverage) -> Coverage
   coverage.combine(operator, left, right) else panic("a reach's weights are 0 or 1")
 }
 
-// What's known about one side of one difference, from the departments that have been traced.
-type Trail { sources: Set<NodeId> = Set() }
+// One side of a check, with the ranges that it may count and whatever may keep them out.
+type Side { root: NodeId, ranges: List<RangeNode> = [], gates: List<Gate> = [] }
 
-fn Trail.follow(edit self, reach: Reach, side: NodeId, accounts: Range) {
+data RangeNode { id: NodeId, range: Range }
+
+// A filter or an exclusion, and the node that it's applied to.
+data Gate { id: NodeId, inner: NodeId }
+
+fn Side.new(nodes: [Node], root: NodeId) -> Side {
+  var side = Side { root }
+  for id in in_reading_order(nodes, root, _ => true) {
+    match nodes[id] {
+      :accounts(range) => side.ranges.push(RangeNode { id, range })
+      :filtered(inner, _) | :combined(:without, inner, _) => side.gates.push(Gate { id, inner })
+      :nothing | :subtotal(_) | :combined(:plus | :minus, _, _) => {}
+    }
+  }
+
+  side
+}
+
+// What's known about one side of one difference, from the departments searched so far.
+type Trail {
+  accounts: Range,
+  standing: Standing,
+  on_routes: Set<NodeId> = Set(),  // the nodes by which the accounts get in
+  barriers: Set<NodeId> = Set(),
+}
+
+// A weight of 0 is `in_gap` if none of the side's ranges has the accounts, and otherwise `dropped`.
+type Standing = counted | dropped | in_gap
+
+fn Trail.new(side: Side, accounts: Range, weight: Int) -> Trail {
+  if weight != 0 { return Trail { accounts, standing: :counted } }
+
+  is_in_a_range = side.ranges.any(node => node.range.overlaps(accounts))
+  Trail { accounts, standing: if is_in_a_range { :dropped } else { :in_gap } }
+}
+
+fn Trail.search(edit self, reach: Reach, side: Side) {
+  match @standing {
+    :counted => @find_sources(reach, side)
+    :dropped => {
+      @find_sources(reach, side)
+      @find_barriers(reach, side)
+    }
+    :in_gap => {}
+  }
+}
+
+fn Trail.find_sources(edit self, reach: Reach, side: Side) {
   // Shared subtotals can make exponentially many routes, so no part of one is followed twice.
-  var pending: List<(NodeId, Range)> = [(side, accounts)], followed = Set<(NodeId, Range)>()
+  var pending: List<(NodeId, Range)> = [(side.root, @accounts)], followed = Set<(NodeId, Range)>()
   while pending.pop() is some((id, range)) {
     node = reach.nodes[id]
     for part in reach.by_node[id].counted_within(range) {
-      @sources.add(id)
+      @on_routes.add(id)
       if node is :subtotal(inner) and not followed.add((inner, part)) { continue }
       for contributor in node.contributors() { pending.push((contributor, part)) }
     }
   }
 }
 
-fn Trail.causes(self, nodes: [Node], side: NodeId) -> Causes {
-  Causes { sources: in_reading_order(nodes, side, id => @sources.has(id)) }
+fn Trail.find_barriers(edit self, reach: Reach, side: Side) {
+  for gate in side.gates {
+    arriving = reach.by_node[gate.inner].counted_within(@accounts)
+    if arriving.is_empty() { continue }
+    if reach.by_node[gate.id].counted_within(@accounts) != arriving { @barriers.add(gate.id) }
+  }
+}
+
+fn Trail.causes(self, nodes: [Node], side: Side) -> Causes {
+  if @standing is :in_gap {
+    below = side.ranges.filter(node => node.range.last < @accounts.first)
+    above = side.ranges.filter(node => node.range.first > @accounts.last)
+    return Causes {
+      range_below: below.max_by(node => node.range.last)?.id,
+      range_above: above.min_by(node => node.range.first)?.id,
+    }
+  }
+
+  routes = in_reading_order(nodes, side.root, id => @on_routes.has(id))
+  Causes {
+    sources: routes.filter(id => nodes[id] is :accounts(_) | :subtotal(_)),
+    barriers: @barriers.keys().sorted(),
+  }
 }
 
 // Lists a side's nodes once each, depth first, going only through those that are wanted.

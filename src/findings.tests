@@ -49,11 +49,29 @@ test "a difference names just the terms that the model does" {
   sample = Sample.new(each(0..300))
   loaded = statement.read(sample.text)
   for finding in first_findings(loaded) {
-    for (line, causes) in [(sample.left(), finding.left), (sample.right(), finding.right)] {
-      expect line_numbers(loaded, causes.sources) == over_region(
-        finding.difference,
-        (account, department) => sample.sources(line, account, department),
-      )
+    region = finding.difference
+    left = (sample.left(), region.span.left, finding.left)
+    right = (sample.right(), region.span.right, finding.right)
+    for (line, weight, causes) in [left, right] {
+      sources = over_region(region, (account, place) => sample.sources(line, account, place))
+      expect line_numbers(loaded, causes.sources) == sources
+
+      // A term's filter and its exclusions are separate barriers, with the same line number.
+      var stopped_at = line_numbers(loaded, causes.barriers)
+      stopped_at.dedup()
+      barriers = over_region(region, (account, place) => sample.barriers(line, account, place))
+      expect stopped_at == if weight == 0 { barriers } else { [] }
     }
   }
+}
+
+test "a gap shows the nearest ranges that the side counts, and not those that it excludes" {
+  loaded =
+    statement.read("line A = 40..49 + B + 10..19 except 35  line B = 20..29  check A = 0..59")
+  neighbors = first_findings(loaded).map(finding => {
+    found = [finding.left.range_below, finding.left.range_above].filter_map(id => id)
+    descriptions(loaded, found).join(" and ")
+  })
+
+  expect neighbors == ["A adds 10..19", "B adds 20..29 and A adds 40..49", "A adds 40..49"]
 }

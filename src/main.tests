@@ -34,6 +34,8 @@ test "each kind of difference is named, with its accounts and departments" with 
 
       Omission: account 20 in every department
         Total has weight 0
+          in:2: nearest below: Total adds 10..19
+          in:2: nearest above: Total adds 21..29
         10..30 has weight +1
           in:5: the right side adds 10..30
 
@@ -52,6 +54,41 @@ test "each kind of difference is named, with its accounts and departments" with 
 
     in:6: equal: the left side and the right side
     2 checks: 1 equal, 1 not equal
+
+    """
+  expect_run("check in", text, CommandResult { exit_code: 1, stdout })
+}
+
+test "an omission shows the filter, the exclusion or the subtraction that caused it"
+    with scenarios {
+  text = """
+    departments A, B
+    line Total = 10..19 except 11 - 15 + 20..29 in A
+    check 10..29 = Total
+    """
+  stdout = """
+    in:3: NOT EQUAL: 10..29 and Total
+
+      Omission: account 11 in every department
+        10..29 has weight +1
+          in:3: the left side adds 10..29
+        Total has weight 0
+          in:2: kept out: Total takes 10..19 except 11
+
+      Omission: account 15 in every department
+        10..29 has weight +1
+          in:3: the left side adds 10..29
+        Total has weight 0
+          in:2: Total adds 10..19
+          in:2: Total subtracts 15
+
+      Omission: accounts 20..29 in B
+        10..29 has weight +1
+          in:3: the left side adds 10..29
+        Total has weight 0
+          in:2: kept out: Total takes 20..29 only in A
+
+    1 check: 0 equal, 1 not equal
 
     """
   expect_run("check in", text, CommandResult { exit_code: 1, stdout })

@@ -133,6 +133,23 @@ fn Sample.routes(self, terms: [Term], account: Int, department: Int) -> List<Int
   found
 }
 
+// The line numbers of the terms, at any depth, that this pair gets to and is then left out of.
+pub fn Sample.barriers(self, line: Int, account: Int, department: Int) -> List<Int> {
+  @stops(:line(line), account, department)
+}
+
+fn Sample.stops(self, operand: Operand, account: Int, department: Int) -> List<Int> {
+  var found = List<Int>()
+  for term in @terms_in(operand) {
+    arrives = has_account(term.operand, account)
+      or not @routes(@terms_in(term.operand), account, department).is_empty()
+    if arrives and not @admits(term, account, department) { found.push(term.line_number) }
+    found.append(@stops(term.operand, account, department))
+  }
+
+  found
+}
+
 fn Sample.terms_in(self, operand: Operand) -> List<Term> {
   match operand {
     :accounts(_, _) => []

@@ -45,19 +45,18 @@ fn Report.finding(self, check: Check, finding: Finding) -> Text {
 }
 
 fn Report.side(self, label: Str, weight: Int, causes: Causes) -> Text {
-  "    {label} has weight {signed(weight)}\n{@terms(causes.sources)}"
+  var out = "    {label} has weight {signed(weight)}\n"
+  for id in causes.sources { out.add(@term(id)) }
+  for id in causes.barriers { out.add(@term(id, role: "kept out: ")) }
+  if causes.range_below is some(id) { out.add(@term(id, role: "nearest below: ")) }
+  if causes.range_above is some(id) { out.add(@term(id, role: "nearest above: ")) }
+  out
 }
 
-fn Report.terms(self, nodes: [NodeId]) -> Text {
-  var out = ""
-  for id in nodes {
-    origin = @statement.origins[id]
-    if origin.description is some(description) {
-      out.add("      {@place(origin.line_number)}: {description}\n")
-    }
-  }
-
-  out
+fn Report.term(self, id: NodeId, role: Str = "") -> Text {
+  origin = @statement.origins[id]
+  description = origin.description else panic("a sum is never a cause")
+  "      {@place(origin.line_number)}: {role}{description}\n"
 }
 
 // What to call a difference between two weights.

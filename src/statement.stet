@@ -14,7 +14,8 @@ pub data Line { name: Text, node: NodeId }
 
 pub data Check { line_number: Int, sides: Sides, left_label: Text, right_label: Text }
 
-// Where a node was written. A range or a subtotal has a description, such as "Payroll adds 6000".
+// Where a node was written. Ranges, subtotals, filters and exclusions have a description, such as
+// "Payroll adds 6000". The sums that join them have none.
 pub data Origin { line_number: Int, description: Text? }
 
 pub data Statement {
@@ -221,7 +222,11 @@ fn Builder.add_term(edit self, term: Term, scope: Scope) -> NodeId {
       :except(excluded) => :combined(:without, id, @add_operand(excluded, term, scope))
     }
 
-    id = @add(node, term)
+    id = @add(
+      node,
+      term,
+      "{scope.owner} takes {term.operand.label() else "(...)"} {restriction.label()}",
+    )
   }
 
   id

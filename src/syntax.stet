@@ -19,6 +19,16 @@ pub fn Operand.label(self) -> Text? {
 
 pub type Restriction = only_in(List<Name>) | not_in(List<Name>) | except(Operand)
 
+pub fn Restriction.label(self) -> Text {
+  match self {
+    :only_in(names) => "only in {listed(names)}"
+    :not_in(names) => "not in {listed(names)}"
+    :except(excluded) => "except {excluded.label() else "(...)"}"
+  }
+}
+
+fn listed(names: [Name]) -> Text { names.map(name => spelled(name.text)).join(", ") }
+
 pub data Term {
   offset: Size,
   is_subtracted: Bool,

@@ -3,6 +3,7 @@ import cli
 import io
 import printf
 import system
+import ./chart { Chart }
 import ./findings
 import ./formulas { WeightOverflow }
 import ./report { Report }
@@ -13,10 +14,16 @@ const byte_order_mark = "\u{FEFF}"
 
 // Checks that a financial statement's definitions count every account once.
 type Command =
-  | check(file: cli.File)  // prove the file's checks, or show the accounts that differ
+  // prove the file's checks, or show the accounts that differ
+  | check(file: cli.File, CheckOptions)
   | expand(file: cli.File, lines: List<Text>)  // show the weights of some lines, or of all
 
+data CheckOptions {
+  chart: cli.File?,  // name accounts from a CSV file with the columns account and name
+}
+
 Command is cli.Cli
+CheckOptions is cli.Cli
 
 table Exit    | code: u8 {
   success     | 0
@@ -39,20 +46,21 @@ fn main() -> u8 {
 
 fn run(command: Command) -> Exit {
   match command {
-    :check(file) => run_checks(file)
+    :check(file, options) => run_checks(file, options)
     :expand(file, names) => expand_lines(file, names)
   }
 }
 
-fn run_checks(file: cli.File) -> Exit {
+fn run_checks(file: cli.File, options: CheckOptions) -> Exit {
   loaded = read_statement(file)
   if loaded.checks.is_empty() {
     fail Failure { message: "{shown(file)}: there's no `check` in it" }
   }
 
+  known = options.chart.map(named => read_chart(named))
   differences = loaded.differences() catch e { fail overflow(file, loaded, e) }
   explained = findings.explain(loaded, differences) catch e { fail overflow(file, loaded, e) }
-  print(Report { file_name: shown(file), statement: loaded }.of_checks(explained))
+  print(Report { file_name: shown(file), statement: loaded, chart: known }.of_checks(explained))
   if differences.all(found => found.is_empty()) { :success } else { :not_equal }
 }
 
@@ -73,6 +81,13 @@ fn read_statement(file: cli.File) -> Statement {
   text = read_text(file)
   statement.read(text.trim_prefix(byte_order_mark)) catch e {
     fail Failure { message: "{shown(file)}:{e.line}:{e.column}: {e.message}" }
+  }
+}
+
+fn read_chart(file: cli.File) -> Chart {
+  text = read_text(file)
+  chart.read(text) catch e {
+    fail Failure { message: "{shown(file)}:{e.line_number}: {e.message}" }
   }
 }
 

@@ -1,9 +1,11 @@
 // These tests run the real main on a simulated machine.
 import server/scenarios { CommandResult, run_command, start_command }
 
+const chart_text = "account,name\n10,Cash\n21,\"Fees\nand dues\"\n20,Rent\n"
+
 // Runs a command on a machine whose file `in` holds the text.
 fn expect_run(arguments: Str, text: Str, expected: CommandResult) {
-  scenarios.run(main, autostart: false, files: [("in", text)], () => {
+  scenarios.run(main, autostart: false, files: [("in", text), ("chart", chart_text)], () => {
     expect run_command(arguments) == expected
   })
 }
@@ -94,6 +96,35 @@ test "an omission shows the filter, the exclusion or the subtraction that caused
   expect_run("check in", text, CommandResult { exit_code: 1, stdout })
 }
 
+test "the chart names accounts, and an omission is reported even if the chart lacks it"
+    with scenarios {
+  stdout = """
+    in:1: NOT EQUAL: 10..19 and 9..29
+
+      Omission: account 9
+        not in the chart yet
+        10..19 has weight 0
+          in:1: nearest above: the left side adds 10..19
+        9..29 has weight +1
+          in:1: the right side adds 9..29
+
+      Omission: accounts 20..29
+        in the chart: 20 Rent
+        in the chart: 21 Fees and dues
+        10..19 has weight 0
+          in:1: nearest below: the left side adds 10..19
+        9..29 has weight +1
+          in:1: the right side adds 9..29
+
+    1 check: 0 equal, 1 not equal
+
+    """
+  expect_run("check in --chart chart", "check 10..19 = 9..29", CommandResult {
+    exit_code: 1,
+    stdout,
+  })
+}
+
 test "expand shows the weights of all lines, or of those named" with scenarios {
   text = """
     departments Sales, Admin
@@ -129,6 +160,7 @@ test "a file that can't be checked never passes" with scenarios {
     ("check other", "", "other: no such file or folder"),
     ("check in", "line A = 1", "in: there's no `check` in it"),
     ("check in", "check 1 = 1\nline A = B", "in:2:10: there's no line named B"),
+    ("check in --chart in", "check 1 = 1", "in:1: expected the columns `account` and `name`"),
     ("expand in A B", "line A = 1", "in: there's no line named B"),
   )
   expect_run(arguments, text, refused(message))

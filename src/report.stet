@@ -1,12 +1,15 @@
 // Words the results for people.
+import printf
+import ./chart { Chart }
 import ./comparison { Difference }
+import ./coverage { Range }
 import ./findings { Causes, Finding }
 import ./formulas { Department, NodeId }
 import ./statement { Check, Line, Statement }
 import ./syntax { spelled }
 
 // `file_name` goes before each line number.
-pub data Report { file_name: Str, statement: read Statement }
+pub data Report { file_name: Str, statement: read Statement, chart: Chart? = none }
 
 // `findings` has a list for each of the statement's checks.
 pub fn Report.of_checks(self, findings: [List<Finding>]) -> Text {
@@ -39,10 +42,21 @@ pub fn Report.of_lines(self, lines: [Line], regions: [List<Difference>]) -> Text
 fn Report.finding(self, check: Check, finding: Finding) -> Text {
   span = finding.difference.span
   var out = "  {kind(span.left, span.right)}: {@region(finding.difference)}\n"
+  if @chart is some(known) { out.add(account_names(known, span.accounts)) }
   out.add(@side(check.left_label, span.left, finding.left))
   out.add(@side(check.right_label, span.right, finding.right))
   out
 }
+
+fn account_names(known: Chart, accounts: Range) -> Text {
+  entries = known.within(accounts)
+  if entries.is_empty() { return "    not in the chart yet\n" }
+
+  entries.map(entry => "    in the chart: {entry.account} {one_line(entry.name)}\n").join("")
+}
+
+// Makes outside text safe to print within a row.
+fn one_line(text: Str) -> Text { printf.replace_control_chars(text.words().list().join(" ")) }
 
 fn Report.side(self, label: Str, weight: Int, causes: Causes) -> Text {
   var out = "    {label} has weight {signed(weight)}\n"

@@ -16,8 +16,6 @@ pub Range is Shown {
 
 pub fn Range.has(self, account: Account) -> Bool { @first <= account <= @last }
 
-pub fn Range.overlaps(self, other: Range) -> Bool { @first <= other.last and other.first <= @last }
-
 // The weight holds from this account up to the next step.
 data Step { from: Account, weight: Int }
 
@@ -113,6 +111,7 @@ fn align(left: Coverage, right: Coverage) -> List<Span> {
 
   var spans = List<Span>(), first = 0
   var on_left: Size = 0, on_right: Size = 0
+  spans.reserve(left.steps.size + right.steps.size + 1)
   while first <= max_account {
     invariant on_left <= left.steps.size and on_right <= right.steps.size
     invariant first == end_of(spans, spans.size)
@@ -169,6 +168,7 @@ pub fn combine(operator: Operator, left: Coverage, right: Coverage) -> Coverage?
 
   spans = align(left, right)
   var steps = List<Step>(), previous = 0
+  steps.reserve(spans.size)
   for at, span in spans {
     invariant is_rising(steps)
     invariant every step in steps { step.from < end_of(spans, at) }

@@ -30,13 +30,24 @@ pub fn explain(loaded: Statement, differences: [List<Difference>]) -> List<List<
     for difference in found { departments.extend(difference.departments) }
   }
 
-  // A department's reach is as costly as its expansion, so all the checks share it.
+  var searched = Set<List<Bool>>()
   for department in departments {
+    // Departments that every filter treats alike have the same differences, for the same reasons.
+    if not searched.add(filter_results(nodes, department)) { continue }
+
     reach = Reach.new(loaded, department)
     for _, edit inquiry in inquiries { inquiry.search(reach, department) }
   }
 
   List.filled_by(differences.size, check => inquiries.get(check)?.findings(nodes) else [])
+}
+
+fn filter_results(nodes: [Node], department: Department) -> List<Bool> {
+  nodes.filter_map(node => if node is :filtered(_, filter) {
+    filter.keeps(department)
+  } else {
+    none
+  })
 }
 
 // The search for the causes of one check's differences.
@@ -84,22 +95,21 @@ fn Inquiry.findings(self, nodes: [Node]) -> List<Finding> {
 
 // The accounts that get into each node in one department. Each has the weight 1, so an account
 // that's added and then subtracted is still there to be traced.
-type Reach { nodes: [Node], by_node: List<Coverage> }
+type Reach { nodes: [Node], by_node: List<Frozen<Coverage>> }
 
 fn Reach.new(loaded: Statement, department: Department) -> Reach {
   weights = loaded.formulas.expand(department)
-  var by_node = List<Coverage>()
+  empty = Frozen.of(Coverage.empty())
+  var by_node = List<Frozen<Coverage>>()
   for id, node in loaded.formulas.nodes {
     reached = match node {
       :nothing | :accounts(_) => weights[id]
       :subtotal(inner) => by_node[inner]
-      :filtered(inner, filter) if filter.keeps(department) => by_node[inner]
-      :filtered(_, _) => Coverage.empty()
+      :filtered(inner, filter) => if filter.keeps(department) { by_node[inner] } else { empty }
       :combined(:without, kept, excluded) =>
         combine_sets(:without, by_node[kept], weights[excluded])
-      :combined(:plus | :minus, left, right) => {
+      :combined(:plus | :minus, left, right) =>
         combine_sets(:plus, by_node[left], combine_sets(:without, by_node[right], by_node[left]))
-      }
     }
 
     by_node.push(reached)
@@ -108,12 +118,17 @@ fn Reach.new(loaded: Statement, department: Department) -> Reach {
   Reach { nodes: loaded.formulas.nodes, by_node }
 }
 
-fn combine_sets(operator: Operator, left: Coverage, right: Coverage) -> Coverage {
-  coverage.combine(operator, left, right) else panic("a reach's weights are 0 or 1")
+fn combine_sets(operator: Operator, left: Coverage, right: Coverage) -> Frozen<Coverage> {
+  Frozen.of(coverage.combine(operator, left, right) else panic("a reach's weights are 0 or 1"))
 }
 
 // One side of a check, with the ranges that it may count and whatever may keep them out.
-type Side { root: NodeId, ranges: List<RangeNode> = [], gates: List<Gate> = [] }
+type Side {
+  root: NodeId,
+  ranges: List<RangeNode> = [],    // in order of their first accounts
+  furthest: List<RangeNode> = [],  // for each of those, the one up to there that ends last
+  gates: List<Gate> = [],
+}
 
 data RangeNode { id: NodeId, range: Range }
 
@@ -130,6 +145,12 @@ fn Side.new(nodes: [Node], root: NodeId) -> Side {
     }
   }
 
+  side.ranges.sort_by(node => node.range.first)
+  for node in side.ranges {
+    leader = side.furthest.last() else node
+    side.furthest.push(if node.range.last > leader.range.last { node } else { leader })
+  }
+
   side
 }
 
@@ -142,13 +163,18 @@ type Trail {
 }
 
 // A weight of 0 is `in_gap` if none of the side's ranges has the accounts, and otherwise `dropped`.
-type Standing = counted | dropped | in_gap
+type Standing = counted | dropped | in_gap(below: NodeId?, above: NodeId?)
 
 fn Trail.new(side: Side, accounts: Range, weight: Int) -> Trail {
   if weight != 0 { return Trail { accounts, standing: :counted } }
 
-  is_in_a_range = side.ranges.any(node => node.range.overlaps(accounts))
-  Trail { accounts, standing: if is_in_a_range { :dropped } else { :in_gap } }
+  started = side.ranges.partition_point(node => node.range.first <= accounts.last)
+  below = side.furthest[..started].last()
+  if below is some(node) and node.range.last >= accounts.first {
+    return Trail { accounts, standing: :dropped }
+  }
+
+  Trail { accounts, standing: :in_gap(below?.id, side.ranges.get(started)?.id) }
 }
 
 fn Trail.search(edit self, reach: Reach, side: Side) {
@@ -158,7 +184,7 @@ fn Trail.search(edit self, reach: Reach, side: Side) {
       @find_sources(reach, side)
       @find_barriers(reach, side)
     }
-    :in_gap => {}
+    :in_gap(..) => {}
   }
 }
 
@@ -184,14 +210,7 @@ fn Trail.find_barriers(edit self, reach: Reach, side: Side) {
 }
 
 fn Trail.causes(self, nodes: [Node], side: Side) -> Causes {
-  if @standing is :in_gap {
-    below = side.ranges.filter(node => node.range.last < @accounts.first)
-    above = side.ranges.filter(node => node.range.first > @accounts.last)
-    return Causes {
-      range_below: below.max_by(node => node.range.last)?.id,
-      range_above: above.min_by(node => node.range.first)?.id,
-    }
-  }
+  if @standing is :in_gap(below, above) { return Causes { range_below: below, range_above: above } }
 
   routes = in_reading_order(nodes, side.root, id => @on_routes.has(id))
   Causes {

@@ -75,8 +75,8 @@ pub spec fn Formulas.weight(self, id: Int, account: Account, department: Departm
 // This node counts some account more times than an Int can hold.
 pub data WeightOverflow { node: NodeId }
 
-// Returns each node's coverage in one department.
-pub fn Formulas.expand(self, department: Department) -> List<Coverage> {
+// Returns each node's coverage in one department. All the uses of a subtotal share one.
+pub fn Formulas.expand(self, department: Department) -> List<Frozen<Coverage>> {
   claim if succeeds { result.size == @nodes.size }
   claim if succeeds {
     every id, covered in result {
@@ -84,7 +84,8 @@ pub fn Formulas.expand(self, department: Department) -> List<Coverage> {
     }
   }
 
-  var expanded = List<Coverage>()
+  empty = Frozen.of(Coverage.empty())
+  var expanded = List<Frozen<Coverage>>()
   for id, node in @nodes {
     invariant expanded.size == id
     invariant every done, covered in expanded {
@@ -94,17 +95,14 @@ pub fn Formulas.expand(self, department: Department) -> List<Coverage> {
     }
 
     next = match node {
-      :nothing => Coverage.empty()
-      :accounts(range) => Coverage.of(range)
+      :nothing => empty
+      :accounts(range) => Frozen.of(Coverage.of(range))
       :subtotal(inner) => expanded[inner]
-      :filtered(inner, filter) => if filter.keeps(department) {
-        expanded[inner]
-      } else {
-        Coverage.empty()
-      }
+      :filtered(inner, filter) => if filter.keeps(department) { expanded[inner] } else { empty }
       :combined(operator, left, right) => {
-        coverage.combine(operator, expanded[left], expanded[right])
+        combined = coverage.combine(operator, expanded[left], expanded[right])
           else fail WeightOverflow { node: id }
+        Frozen.of(combined)
       }
     }
 

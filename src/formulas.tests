@@ -8,7 +8,7 @@ test "an account that's added twice and subtracted once counts once" {
   twice = all.add(:combined(:plus, once, once))
   nested = all.add(:subtotal(twice))
   total = all.add(:combined(:minus, nested, once))
-  expect all.expand(sales)[total] == Coverage.of(wages)
+  expect all.expand(sales)[total] == Frozen.of(Coverage.of(wages))
 }
 
 test "a filter keeps its departments, or all the others" {
@@ -16,10 +16,10 @@ test "a filter keeps its departments, or all the others" {
   everywhere = all.add(:accounts(wages))
   in_sales = all.add(:filtered(everywhere, Filter { listed: [sales] }))
   elsewhere = all.add(:filtered(everywhere, Filter { listed: [sales], is_negated: true }))
-  expect all.expand(sales)[in_sales] == Coverage.of(wages)
-  expect all.expand(admin)[in_sales] == Coverage.empty()
-  expect all.expand(sales)[elsewhere] == Coverage.empty()
-  expect all.expand(admin)[elsewhere] == Coverage.of(wages)
+  expect all.expand(sales)[in_sales] == Frozen.of(Coverage.of(wages))
+  expect all.expand(admin)[in_sales] == Frozen.of(Coverage.empty())
+  expect all.expand(sales)[elsewhere] == Frozen.of(Coverage.empty())
+  expect all.expand(admin)[elsewhere] == Frozen.of(Coverage.of(wages))
 }
 
 test "an exclusion removes an account however often it was counted" {
@@ -27,7 +27,7 @@ test "an exclusion removes an account however often it was counted" {
   once = all.add(:accounts(wages))
   twice = all.add(:combined(:plus, once, once))
   rest = all.add(:combined(:without, twice, once))
-  expect all.expand(sales)[rest] == Coverage.empty()
+  expect all.expand(sales)[rest] == Frozen.of(Coverage.empty())
 }
 
 test "doubling 63 times overflows, and names the node" {

@@ -1,0 +1,39 @@
+#!/bin/sh
+# Runs the built program, $PROGRAM, on statements that are far larger than a real one.
+set -eu
+
+# Checks a file that has differences, and counts the rows of the report that match a pattern.
+expect_rows() {
+  code=0
+  "$PROGRAM" check "$1" > out || code=$?
+  [ "$code" = 1 ] || { echo "$1: expected exit code 1, but got $code"; exit 1; }
+  rows=$(grep -c -- "$3" out || true)
+  [ "$rows" = "$2" ] || { echo "$1: expected $2 rows with '$3', but got $rows"; exit 1; }
+}
+
+# 500 departments, and 5,000 ranges in 50 lines, with a gap after each range.
+awk 'BEGIN {
+  for (d = 0; d < 500; d++) print "departments D" d
+  for (i = 0; i < 5000; i++) {
+    if (i % 100 == 0) print "line L" i / 100 " ="
+    print "+ " i * 10 ".." i * 10 + 8
+  }
+  print "line Total ="
+  for (i = 0; i < 50; i++) print "+ L" i
+  print "line ByDepartment ="
+  for (d = 0; d < 500; d++) print "+ Total in D" d
+  print "check ByDepartment = Total"
+  print "check Total = 0..49999"
+}' > wide
+expect_rows wide 5000 'Omission: account [0-9]*9 in every department$'
+grep -q ': equal: ByDepartment and Total' out
+"$PROGRAM" expand wide ByDepartment > out
+[ "$(grep -c '+1 accounts .* in every department$' out)" = 5000 ]
+
+# Subtotals nested 100,000 deep, with the difference at the bottom.
+awk 'BEGIN {
+  print "check L99999 = 1..99999"
+  for (i = 99999; i > 0; i--) print "line L" i " = L" i - 1 " + " i
+  print "line L0 = 0"
+}' > deep
+expect_rows deep 100000 ': L[0-9]* adds '

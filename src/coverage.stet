@@ -158,11 +158,19 @@ fn Operator.apply(self, left: Int, right: Int) -> Int? {
   }
 }
 
+spec fn fits(weight: Int) -> Bool { Int.min_value() <= weight <= Int.max_value() }
+
 // Returns none if a weight doesn't fit in an Int.
 pub fn combine(operator: Operator, left: Coverage, right: Coverage) -> Coverage? {
   claim if result is some(combined) {
     every account: Account {
       combined.weight(account) == operator.exact(left.weight(account), right.weight(account))
+    }
+  }
+
+  claim if result is none {
+    any account: Account {
+      not fits(operator.exact(left.weight(account), right.weight(account)))
     }
   }
 
@@ -181,6 +189,8 @@ pub fn combine(operator: Operator, left: Coverage, right: Coverage) -> Coverage?
         }
     }
 
+    prove left.weight(span.accounts.first) == span.left
+      and right.weight(span.accounts.first) == span.right
     weight = try operator.apply(span.left, span.right)
     if weight != previous { steps.push(Step { from: span.accounts.first, weight }) }
     previous = weight

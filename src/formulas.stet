@@ -72,6 +72,41 @@ pub spec fn Formulas.weight(self, id: Int, account: Account, department: Departm
   }
 }
 
+// Added twice and subtracted once is once.
+pub proof fn twice_less_once(all: Formulas, once: NodeId, twice: NodeId, total: NodeId) {
+  require all.nodes.get(twice) == :combined(:plus, once, once)
+  require all.nodes.get(total) == :combined(:minus, twice, once)
+  claim every account: Account, department: Department {
+    all.weight(total, account, department) == all.weight(once, account, department)
+  }
+}
+
+// What's excluded isn't counted, either way, and nothing else changes.
+pub proof fn exclusion_only_removes(all: Formulas, kept: NodeId, excluded: NodeId, rest: NodeId) {
+  require all.nodes.get(rest) == :combined(:without, kept, excluded)
+  claim every account: Account, department: Department {
+    is_excluded = all.weight(excluded, account, department) != 0
+    all.weight(rest, account, department)
+      == if is_excluded { 0 } else { all.weight(kept, account, department) }
+  }
+}
+
+// Splitting a line by `in` and `not in` neither loses nor doubles anything.
+pub proof fn filters_split_a_line(
+  all: Formulas,
+  whole: NodeId,
+  inside: NodeId,
+  outside: NodeId,
+  listed: List<Department>,
+) {
+  require all.nodes.get(inside) == :filtered(whole, Filter { listed })
+  require all.nodes.get(outside) == :filtered(whole, Filter { listed, is_negated: true })
+  claim every account: Account, department: Department {
+    all.weight(inside, account, department) + all.weight(outside, account, department)
+      == all.weight(whole, account, department)
+  }
+}
+
 // This node counts some account more times than an Int can hold.
 pub data WeightOverflow { node: NodeId }
 

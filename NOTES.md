@@ -17,3 +17,21 @@
 5. What a filter or an exclusion leaves out isn't counted, and never turns negative.
 6. A difference names every formula that brought its accounts in, and blames no other.
 7. A file with a mistake in it is refused, with the place of the mistake. It never passes.
+
+## Other rules
+- Leading zeros in an account number mean nothing, and aren't printed. A department may be a number,
+  but it's matched as a name, so 010 and 10 are two departments.
+- Names are matched exactly, with their case. A line and a department may share a name. A line's
+  name can't be a number.
+- A file that declares no departments has one, with no name.
+- `check` refuses a file that has no checks.
+- A difference is an *omission* if either weight is 0, *opposite signs* if the signs differ, and
+  otherwise *double counting*. Neither side is taken to be the right one.
+- A region is a longest run of accounts with the same weights, in all the departments that have that
+  very run. No pair is in two regions. They're listed in order of their accounts.
+- A term is listed if it brings in any part of a region, even if another term cancels it.
+- The nearest ranges are shown only if no range of that side has any of the region's accounts.
+- Files are UTF-8, with or without a byte-order mark, and their lines end in LF or CR LF.
+- Parentheses nest up to 999 deep, and subtotals to any depth. If any line or partial sum has a
+  weight that doesn't fit in 64 bits, the file is refused.
+- A chart's separator is guessed, its other columns are ignored, and it can't list an account twice.

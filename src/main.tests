@@ -184,3 +184,16 @@ test "a reader that goes away ends the tool with 141" with scenarios {
     expect process.wait_for_exit(1m) == 141
   })
 }
+
+const example: [u8] = embed "../examples/income.txt"
+
+test "the example has the three mistakes that it says it has" with scenarios {
+  scenarios.run(main, autostart: false, files: [("in", example.utf8_lossy())], () => {
+    headings = run_command("check in").stdout.lines().filter(row => row.contains(": accounts "))
+    expect headings == [
+      "  Double counting: accounts 6150..6199 in Sales",
+      "  Omission: accounts 6200..6299 in Plant",
+      "  Omission: accounts 6800..6899 in every department",
+    ]
+  })
+}

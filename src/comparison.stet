@@ -70,12 +70,11 @@ pub fn compare(all: Formulas, pairs: [Sides], department_count: Size) -> List<Li
 
   var found = List.filled(pairs.size, Mismatches {})
   for department in 0..department_count {
-    invariant found.size == pairs.size
+    // Each pair's mismatches are exactly those of the departments that are done.
     invariant every i, sides in pairs { found[i].are_exact(all, sides, department) }
 
     expanded = all.expand(department)
     for at, sides in pairs {
-      invariant found.size == pairs.size
       invariant every i, pair in pairs {
         found[i].are_exact(all, pair, if i < at { department + 1 } else { department })
       }

@@ -113,14 +113,13 @@ fn align(left: Coverage, right: Coverage) -> List<Span> {
   var on_left: Size = 0, on_right: Size = 0
   spans.reserve(left.steps.size + right.steps.size + 1)
   while first <= max_account {
-    invariant on_left <= left.steps.size and on_right <= right.steps.size
     invariant first == end_of(spans, spans.size)
     invariant on_left == 0 or left.steps[on_left - 1].from <= first
     invariant on_right == 0 or right.steps[on_right - 1].from <= first
+
+    // Neither side is ever more than one step behind, so the `if`s below are enough to catch up.
     invariant on_left == left.steps.size or first <= left.steps[on_left].from
     invariant on_right == right.steps.size or first <= right.steps[on_right].from
-    invariant every span in spans { is_true_of(span, left, right) }
-    invariant every i in 0..spans.size { spans[i].accounts.first == end_of(spans, i) }
 
     if left.steps.get(on_left)?.from == first { on_left += 1 }
     if right.steps.get(on_right)?.from == first { on_right += 1 }
@@ -178,7 +177,6 @@ pub fn combine(operator: Operator, left: Coverage, right: Coverage) -> Coverage?
   var steps = List<Step>(), previous = 0
   steps.reserve(spans.size)
   for at, span in spans {
-    invariant is_rising(steps)
     invariant every step in steps { step.from < end_of(spans, at) }
     invariant every account: Account {
       weight_in(steps, account)

@@ -122,13 +122,6 @@ pub fn Formulas.expand(self, department: Department) -> List<Frozen<Coverage>> {
   empty = Frozen.of(Coverage.empty())
   var expanded = List<Frozen<Coverage>>()
   for id, node in @nodes {
-    invariant expanded.size == id
-    invariant every done, covered in expanded {
-      every account: Account {
-        covered.weight(account) == @weight(done, account, department)
-      }
-    }
-
     next = match node {
       :nothing => empty
       :accounts(range) => Frozen.of(Coverage.of(range))

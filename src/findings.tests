@@ -1,4 +1,4 @@
-import ./model { Sample }
+import ./model { Pair, Sample }
 
 fn descriptions(loaded: Statement, nodes: [NodeId]) -> List<Text> {
   nodes.filter_map(id => loaded.origins[id].description)
@@ -35,32 +35,36 @@ test "2^60 routes are explained by naming each term once" {
   expect descriptions(loaded, finding.left.sources).size == 121
 }
 
-// Collects what the model says for each pair in a region.
-fn over_region(region: Difference, terms_at: fn(Int, Int) -> List<Int>) -> List<Int> {
-  var found = Set<Int>()
-  for account in region.span.accounts.first..=region.span.accounts.last {
-    for department in region.departments { found.extend(terms_at(account, department)) }
-  }
-
-  found.keys().sorted()
+fn pairs_in(sample: Sample, region: Difference) -> List<Pair> {
+  sample.pairs().filter(pair => {
+    region.span.accounts.has(model.blocks[pair.block].first)
+      and region.departments.has(pair.department)
+  })
 }
 
 test "a difference names just the terms that the model does" {
   sample = Sample.new(each(0..300))
   loaded = statement.read(sample.text)
-  for finding in first_findings(loaded) {
-    region = finding.difference
-    left = (sample.left(), region.span.left, finding.left)
-    right = (sample.right(), region.span.right, finding.right)
-    for (line, weight, causes) in [left, right] {
-      sources = over_region(region, (account, place) => sample.sources(line, account, place))
-      expect line_numbers(loaded, causes.sources) == sources
+  for at, found in explain(loaded, loaded.differences()) {
+    for finding in found {
+      pairs = pairs_in(sample, finding.difference)
+      left = (sample.checks[at].left, finding.difference.span.left, finding.left)
+      right = (sample.checks[at].right, finding.difference.span.right, finding.right)
+      for (side, weight, causes) in [left, right] {
+        // A side that only names a line isn't listed as a term of its own.
+        terms = if model.lone_operand(side) is some(:line(line)) {
+          sample.lines[line]
+        } else {
+          side
+        }
 
-      // A term's filter and its exclusions are separate barriers, with the same line number.
-      var stopped_at = line_numbers(loaded, causes.barriers)
-      stopped_at.dedup()
-      barriers = over_region(region, (account, place) => sample.barriers(line, account, place))
-      expect stopped_at == if weight == 0 { barriers } else { [] }
+        sources = Set.of(pairs.flat_map(pair => sample.sources(terms, pair))).keys()
+        expect line_numbers(loaded, causes.sources) == sources.sorted()
+
+        barriers = Set.of(pairs.flat_map(pair => sample.barriers(terms, pair))).keys()
+        expect line_numbers(loaded, causes.barriers)
+          == if weight == 0 { barriers.map(barrier => barrier.line_number).sorted() } else { [] }
+      }
     }
   }
 }

@@ -2,155 +2,257 @@
 // at a time, from the spec's words, and uses none of the program's code.
 import random
 
-// No formula names the last account or the last department, which stand for the unused ones.
-pub const account_count = 9
-pub const department_count = 4
+const highest = 999_999_999_999_999_999
 
-type Operand = accounts(Int, Int) | line(Int) | group(List<Term>)
+// Every account number is in one of these blocks, and no range in a sample splits one. So the model
+// can treat a block as a single account.
+pub data Block { first: Int, last: Int }
 
-data Term {
-  line_number: Int,  // each term starts a line of the text
+pub const blocks: List<Block> = [0, 1, 2, 3, 4, 5, 6, 7].map(n => Block { first: n, last: n }) + [
+  Block { first: 8, last: highest - 2 },
+  Block { first: highest - 1, last: highest - 1 },
+  Block { first: highest, last: highest },
+]
+
+// A block and a department, each by its position.
+pub data Pair { block: Int, department: Int }
+
+pub type Operand = accounts(Int, Int) | line(Int) | group(List<Term>)
+
+pub type Restriction = only_in(List<Int>) | not_in(List<Int>) | except(Operand)
+
+pub data Term {
   sign: Int,
   operand: Operand,
-  listed: List<Int>,  // empty if there's no filter
-  is_negated: Bool,
-  excluded: List<Operand>,
+  restrictions: List<Restriction>,
+  line_number: Int = 0,  // each term starts a line of the text
 }
 
-// A statement whose only check is that its last two lines are equal.
-pub type Sample { pub readonly text: Text, lines: List<List<Term>>, rng: random.Rng }
+pub data Check { left: List<Term>, right: List<Term>, line_number: Int = 0 }
+
+// Line n is named Ln, and only uses lines with lower numbers. Department n is named Dn.
+pub data Sample {
+  declared_departments: Size,
+  lines: List<List<Term>>,
+  checks: List<Check> = [],  // in the order of the text
+  line_order: List<Int> = [],
+  text: Text = "",
+}
 
 pub fn Sample.new(seed: Int) -> Sample {
-  var sample = Sample {
-    text: "departments D0, D1, D2, D3\n",
-    lines: [],
-    rng: random.new(u64(seed)),
-  }
+  var rng = random.new(u64(seed))
+  var maker = Maker { departments: rng.below(7), used_blocks: blocks.size - rng.below(5), rng }
+  for _ in 0..2 + maker.rng.below(4) { maker.lines.push(maker.formula(2)) }
 
-  for line in 0..2 + sample.rng.below(4) {
-    sample.text.add("line L{line} =")
-    terms = sample.write_formula(2)
-    sample.lines.push(terms)
-    sample.text.add("\n")
-  }
+  // The lines, the checks and the departments are written in any order.
+  var parts = List.filled_by(maker.lines.size, line => Part.line(line))
+  for _ in 0..1 + maker.rng.below(3) { parts.push(:check(maker.check())) }
+  if maker.departments > 0 { parts.push(:departments) }
+  maker.rng.shuffle(edit parts)
 
-  sample.text.add("check L{sample.left()} = L{sample.right()}\n")
+  var sample = Sample { declared_departments: maker.departments, lines: maker.lines }
+  for part in parts { sample.write(part) }
   sample
 }
 
-pub fn Sample.left(self) -> Int { @lines.size - 1 }
-
-pub fn Sample.right(self) -> Int { @lines.size - 2 }
-
-fn Sample.write_formula(edit self, depth: Int) -> List<Term> {
-  var terms = List<Term>()
-  for _ in 0..1 + @rng.below(3 + depth) {
-    sign = if @rng.below(3) == 0 { -1 } else { 1 }
-    @text.add(if sign < 0 { "\n- " } else { "\n+ " })
-    line_number = @text.count("\n") + 1
-    operand = @write_operand(depth)
-
-    listed = List.filled_by(@few(), _ => @rng.below(department_count - 1))
-    is_negated = @rng.below(2) == 0
-    if not listed.is_empty() {
-      @text.add(if is_negated { " not in " } else { " in " })
-      @text.add(listed.map(department => "D{department}").join(", "))
-    }
-
-    excluded = List.filled_by(@few(), _ => {
-      @text.add(" except ")
-      @write_operand(depth)
-    })
-
-    terms.push(Term { line_number, sign, operand, listed, is_negated, excluded })
-  }
-
-  terms
+type Maker {
+  rng: random.Rng,
+  departments: Size,
+  used_blocks: Size,  // the rest stand for the accounts that no formula names
+  lines: List<List<Term>> = [],
 }
 
-fn Sample.few(edit self) -> Size { [0, 0, 0, 0, 1, 2][@rng.below(6)] }
+// Two formulas that are drawn separately are hardly ever equal, so some sides are rearranged.
+// copies.
+fn Maker.check(edit self) -> Check {
+  left = @side()
+  if @rng.below(2) == 0 { return Check { left, right: @side() } }
 
-fn Sample.write_operand(edit self, depth: Int) -> Operand {
+  var right = copy if lone_operand(left) is some(:line(line)) { @lines[line] } else { left }
+  if @rng.below(3) == 0 { right.push(@term(1)) }
+  @rng.shuffle(edit right)
+  Check { left, right }
+}
+
+fn Maker.side(edit self) -> List<Term> {
+  if @rng.below(2) == 0 { return @formula(1) }
+  [Term { sign: 1, operand: :line(@rng.below(@lines.size)), restrictions: [] }]
+}
+
+fn Maker.formula(edit self, depth: Int) -> List<Term> {
+  List.filled_by(1 + @rng.below(3 + 2 * depth), _ => @term(depth))
+}
+
+fn Maker.term(edit self, depth: Int) -> Term {
+  var restrictions = List<Restriction>()
+  if @departments > 0 and @rng.below(3) == 0 {
+    listed = List.filled_by(1 + @rng.below(2), _ => @rng.below(@departments))
+    restrictions.push(if @rng.below(2) == 0 { :only_in(listed) } else { :not_in(listed) })
+  }
+
+  for _ in 0..[0, 0, 0, 0, 1, 2][@rng.below(6)] { restrictions.push(:except(@operand(depth))) }
+
+  Term { sign: if @rng.below(3) == 0 { -1 } else { 1 }, operand: @operand(depth), restrictions }
+}
+
+fn Maker.operand(edit self, depth: Int) -> Operand {
   choice = @rng.below(6)
   if choice == 0 and depth > 0 {
-    @text.add("(")
-    terms = @write_formula(depth - 1)
-    @text.add(")")
-    :group(terms)
+    :group(@formula(depth - 1))
   } else if choice <= 2 and not @lines.is_empty() {
-    line = @rng.below(@lines.size)
-    @text.add("L{line}")
-    :line(line)
+    :line(@rng.below(@lines.size))
   } else {
-    first = @rng.below(account_count - 1)
-    last = first + @rng.below(account_count - 1 - first)
-    @text.add(if first == last { "{first}" } else { "{first}..{last}" })
-    :accounts(first, last)
+    first = @rng.below(@used_blocks)
+    :accounts(first, first + @rng.below(@used_blocks - first))
   }
 }
 
-// The line's total if this pair's balance is 1 and every other is 0.
-pub fn Sample.weight(self, line: Int, account: Int, department: Int) -> Int {
-  @total(:line(line), account, department)
+// A formula's operand, if it has nothing else.
+pub fn lone_operand(terms: [Term]) -> Operand? {
+  if terms is [term] and term.sign == 1 and term.restrictions.is_empty() {
+    term.operand
+  } else {
+    none
+  }
 }
 
-fn Sample.total(self, operand: Operand, account: Int, department: Int) -> Int {
-  match operand {
-    :accounts(first, last) => if first <= account <= last { 1 } else { 0 }
-    :line(line) => @total(:group(@lines[line]), account, department)
-    :group(terms) => terms.sum(term => {
-      if @admits(term, account, department) {
-        term.sign * @total(term.operand, account, department)
-      } else {
-        0
+type Part = departments | line(Int) | check(Check)
+
+fn Sample.write(edit self, part: Part) {
+  match part {
+    :departments => {
+      @text.add("departments {department_names(List.filled_by(@declared_departments, n => n))}")
+    }
+    :line(line) => {
+      @text.add("line L{line} =")
+      write_formula(edit @text, edit @lines[line])
+      @line_order.push(line)
+    }
+    :check(unwritten) => {
+      var check = Check { ..unwritten, line_number: @text.count("\n") + 1 }
+      @text.add("check")
+      write_formula(edit @text, edit check.left)
+      @text.add(" =")
+      write_formula(edit @text, edit check.right)
+      @checks.push(check)
+    }
+  }
+
+  @text.add("\n")
+}
+
+fn write_formula(edit text: Text, edit terms: List<Term>) {
+  for at, edit term in terms {
+    text.add(
+      if term.sign < 0 { "\n- " } else if at == 0 and terms.size % 2 == 1 { "\n" } else { "\n+ " }
+    )
+    term.line_number = text.count("\n") + 1
+    write_operand(edit text, edit term.operand)
+    for edit restriction in term.restrictions {
+      match edit restriction {
+        :only_in(listed) => text.add(" in {department_names(listed)}")
+        :not_in(listed) => text.add(" not in {department_names(listed)}")
+        :except(excluded) => {
+          text.add(" except ")
+          write_operand(edit text, edit excluded)
+        }
       }
-    })
+    }
   }
 }
 
-fn Sample.admits(self, term: Term, account: Int, department: Int) -> Bool {
-  (term.listed.is_empty() or term.listed.has(department) != term.is_negated)
-    and term.excluded.all(excluded => @total(excluded, account, department) == 0)
+fn write_operand(edit text: Text, edit operand: Operand) {
+  if edit operand is :group(terms) {
+    text.add("(")
+    write_formula(edit text, edit terms)
+    text.add(")")
+  } else {
+    text.add(operand.label())
+  }
+}
+
+pub fn Operand.label(self) -> Text {
+  match self {
+    :accounts(first, last) => {
+      (low, high) = (blocks[first].first, blocks[last].last)
+      if low == high { "{low}" } else { "{low}..{high}" }
+    }
+    :line(line) => "L{line}"
+    :group(_) => "(...)"
+  }
+}
+
+pub fn department_names(departments: [Int]) -> Text {
+  departments.map(department => "D{department}").join(", ")
+}
+
+pub fn Sample.department_count(self) -> Size { max(@declared_departments, 1) }
+
+pub fn Sample.pairs(self) -> List<Pair> {
+  var pairs = List<Pair>()
+  for block in 0..blocks.size {
+    for department in 0..@department_count() { pairs.push(Pair { block, department }) }
+  }
+
+  pairs
+}
+
+// The formula's total if this pair's balance is 1 and every other is 0.
+pub fn Sample.weight(self, terms: [Term], pair: Pair) -> Int {
+  terms.sum(term => if @admits(term, pair) { term.sign * @total(term.operand, pair) } else { 0 })
+}
+
+fn Sample.total(self, operand: Operand, pair: Pair) -> Int {
+  if has_account(operand, pair) { 1 } else { @weight(@terms_in(operand), pair) }
+}
+
+fn Sample.admits(self, term: Term, pair: Pair) -> Bool { @first_refusal(term, pair) is none }
+
+// The position of the first of a term's restrictions that leaves this pair out.
+fn Sample.first_refusal(self, term: Term, pair: Pair) -> Int? {
+  term.restrictions.find_where(restriction => match restriction {
+    :only_in(listed) => not listed.has(pair.department)
+    :not_in(listed) => listed.has(pair.department)
+    :except(excluded) => @total(excluded, pair) != 0
+  })
 }
 
 // The line numbers of the ranges and subtotals on every route by which this pair gets into the
-// line.
-pub fn Sample.sources(self, line: Int, account: Int, department: Int) -> List<Int> {
-  @routes(@lines[line], account, department)
-}
-
-fn Sample.routes(self, terms: [Term], account: Int, department: Int) -> List<Int> {
+// formula.
+pub fn Sample.sources(self, terms: [Term], pair: Pair) -> List<Int> {
   var found = List<Int>()
   for term in terms {
-    if not @admits(term, account, department) { continue }
+    if not @admits(term, pair) { continue }
 
-    below = @routes(@terms_in(term.operand), account, department)
+    below = @sources(@terms_in(term.operand), pair)
     is_subtotal_on_route = term.operand is :line(_) and not below.is_empty()
-    if has_account(term.operand, account) or is_subtotal_on_route { found.push(term.line_number) }
+    if has_account(term.operand, pair) or is_subtotal_on_route { found.push(term.line_number) }
     found.append(below)
   }
 
   found
 }
 
-// The line numbers of the terms, at any depth, that this pair gets to and is then left out of.
-pub fn Sample.barriers(self, line: Int, account: Int, department: Int) -> List<Int> {
-  @stops(:line(line), account, department)
-}
+// A term, and the position of one of its restrictions.
+pub data Barrier { line_number: Int, restriction: Int }
 
-fn Sample.stops(self, operand: Operand, account: Int, department: Int) -> List<Int> {
-  var found = List<Int>()
-  for term in @terms_in(operand) {
-    arrives = has_account(term.operand, account)
-      or not @routes(@terms_in(term.operand), account, department).is_empty()
-    if arrives and not @admits(term, account, department) { found.push(term.line_number) }
-    found.append(@stops(term.operand, account, department))
+// The restrictions, at any depth, that this pair gets to and is then left out by.
+pub fn Sample.barriers(self, terms: [Term], pair: Pair) -> List<Barrier> {
+  var found = List<Barrier>()
+  for term in terms {
+    inner = @terms_in(term.operand)
+    if @first_refusal(term, pair) is some(restriction)
+        and (has_account(term.operand, pair) or not @sources(inner, pair).is_empty()) {
+      found.push(Barrier { line_number: term.line_number, restriction })
+    }
+
+    found.append(@barriers(inner, pair))
   }
 
   found
 }
 
-fn Sample.terms_in(self, operand: Operand) -> List<Term> {
+pub fn Sample.terms_in(self, operand: Operand) -> [Term] {
   match operand {
     :accounts(_, _) => []
     :line(line) => @lines[line]
@@ -158,6 +260,6 @@ fn Sample.terms_in(self, operand: Operand) -> List<Term> {
   }
 }
 
-fn has_account(operand: Operand, account: Int) -> Bool {
-  operand is :accounts(first, last) and first <= account <= last
+fn has_account(operand: Operand, pair: Pair) -> Bool {
+  operand is :accounts(first, last) and first <= pair.block <= last
 }

@@ -46,15 +46,21 @@ test "each pair is in just the regions that the model says, and never in two" {
   loaded = read(sample.text)
   differences = loaded.differences()
   regions = loaded.regions(loaded.lines)
-  for account in 0..model.account_count {
-    for department in 0..model.department_count {
-      left = sample.weight(sample.left(), account, department)
-      right = sample.weight(sample.right(), account, department)
-      differing: List<(Int, Int)> = if left == right { [] } else { [(left, right)] }
-      expect weights_at(differences[0], account, department) == differing
+  for pair in sample.pairs() {
+    block = model.blocks[pair.block]
+    for account in [block.first, block.last] {
+      for at, check in sample.checks {
+        left = sample.weight(check.left, pair)
+        right = sample.weight(check.right, pair)
+        differing: List<(Int, Int)> = if left == right { [] } else { [(left, right)] }
+        expect weights_at(differences[at], account, pair.department) == differing
+      }
 
-      counted: List<(Int, Int)> = if left == 0 { [] } else { [(left, 0)] }
-      expect weights_at(regions[sample.left()], account, department) == counted
+      for at, line in sample.line_order {
+        weight = sample.weight(sample.lines[line], pair)
+        counted: List<(Int, Int)> = if weight == 0 { [] } else { [(weight, 0)] }
+        expect weights_at(regions[at], account, pair.department) == counted
+      }
     }
   }
 }

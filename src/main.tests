@@ -1,5 +1,7 @@
 // These tests run the real main on a simulated machine.
 import server/scenarios { CommandResult, run_command, start_command }
+import ./model { Sample }
+import ./model_report
 
 const chart_text = "account,name\n10,Cash\n21,\"Fees\nand dues\"\n20,Rent\n"
 
@@ -196,4 +198,40 @@ test "the example has the three mistakes that it says it has" with scenarios {
       "  Omission: accounts 6800..6899 in every department",
     ]
   })
+}
+
+test "the whole output and the exit code are what the model says" with scenarios {
+  sample = Sample.new(each(0..300))
+  scenarios.run(main, autostart: false, files: [("in", sample.text)], () => {
+    checked = run_command("check in")
+    expect model_report.with_barriers_sorted(checked.stdout.lines().map(row => "{row}"))
+      == model_report.checked(sample)
+    expect checked.exit_code == if model_report.all_checks_hold(sample) { 0 } else { 1 }
+    expect checked.stderr == ""
+
+    stdout = model_report.expanded(sample).join("\n") + "\n"
+    expect run_command("expand in") == CommandResult { stdout }
+  })
+}
+
+// A change to the generator could otherwise empty the tests that use it, and they'd still pass.
+test "the random statements reach every kind of result" {
+  samples = List.filled_by(300, seed => Sample.new(seed))
+  expect samples.count(sample => model_report.all_checks_hold(sample)) >= 20
+  expect samples.count(sample => sample.declared_departments == 0) >= 20
+
+  reports = samples.map(sample => model_report.checked(sample).join("\n"))
+  wanted: List<Text> = [
+    "1 equal, 2 not equal",
+    "2 equal, 1 not equal",
+    "Omission",
+    "Double counting",
+    "Opposite signs",
+    "every department but",
+    "kept out: the right side",
+    "nearest below",
+    "nearest above",
+    "account 999999999999999999",
+  ]
+  expect wanted.filter(words => reports.count(text => text.contains(words)) < 5) == []
 }

@@ -1,0 +1,209 @@
+// What the command should print for a random statement, worked out from README.md and NOTES.md.
+// Like the model, it uses none of the program's code.
+import ./model { Barrier, Check, Operand, Pair, Sample, Term, blocks, department_names }
+
+// A run of blocks, with both ends, and the weights that two formulas have throughout it.
+data Run { first: Int, last: Int, left: Int, right: Int }
+
+data Region { run: Run, departments: List<Int> }
+
+fn regions(sample: Sample, left: [Term], right: [Term]) -> List<Region> {
+  var by_run = Map<Run, List<Int>>()
+  for department in 0..sample.department_count() {
+    weights = List.filled_by(blocks.size, block => {
+      pair = Pair { block, department }
+      (sample.weight(left, pair), sample.weight(right, pair))
+    })
+
+    var first = 0
+    for last, both in weights {
+      if weights.get(last + 1) == both { continue }
+      run = Run { first, last, left: both.0, right: both.1 }
+      if run.left != run.right { by_run.get_or_insert(run, []).push(department) }
+      first = last + 1
+    }
+  }
+
+  by_run
+    .map((run, departments) => Region { run, departments })
+    .sorted_by(region => (region.run.first, region.run.last))
+}
+
+pub fn all_checks_hold(sample: Sample) -> Bool {
+  sample.checks.all(check => {
+    sample.pairs().all(pair => sample.weight(check.left, pair) == sample.weight(check.right, pair))
+  })
+}
+
+pub fn expanded(sample: Sample) -> List<Text> {
+  var rows = List<Text>()
+  for line in sample.line_order {
+    rows.push("L{line}")
+    counted = regions(sample, sample.lines[line], [])
+    if counted.is_empty() { rows.push("  counts no account") }
+    for region in counted {
+      rows.push("  {signed(region.run.left)} {place(sample, region)}")
+    }
+  }
+
+  rows
+}
+
+// The file is named `in`.
+pub fn checked(sample: Sample) -> List<Text> {
+  var rows = List<Text>(), equal = 0
+  for check in sample.checks {
+    left = Side.new(sample, check.left, "the left side")
+    right = Side.new(sample, check.right, "the right side")
+    differing = regions(sample, check.left, check.right)
+    verdict = if differing.is_empty() { "equal" } else { "NOT EQUAL" }
+    rows.push("in:{check.line_number}: {verdict}: {left.label} and {right.label}")
+    for region in differing {
+      rows.push("")
+      rows.push("  {kind(region.run)}: {place(sample, region)}")
+      rows.append(left.rows(sample, region, region.run.left))
+      rows.append(right.rows(sample, region, region.run.right))
+    }
+
+    if differing.is_empty() { equal += 1 } else { rows.push("") }
+  }
+
+  count = sample.checks.size
+  rows.push(
+    "{count} check{if count == 1 { "" } else { "s" }}: {equal} equal, {count - equal} not equal"
+  )
+  rows
+}
+
+fn kind(run: Run) -> Str {
+  match (run.left * run.right).sign() {
+    0 => "Omission"
+    1 => "Double counting"
+    else => "Opposite signs"
+  }
+}
+
+fn signed(weight: Int) -> Text { "{if weight > 0 { "+" } else { "" }}{weight}" }
+
+fn place(sample: Sample, region: Region) -> Text {
+  range = Operand.accounts(region.run.first, region.run.last).label()
+  accounts = if range.contains("..") { "accounts {range}" } else { "account {range}" }
+  if sample.declared_departments == 0 { return accounts }
+
+  others =
+    List.filled_by(sample.declared_departments, n => n).filter(n => not region.departments.has(n))
+  if others.is_empty() {
+    "{accounts} in every department"
+  } else if region.departments.size > 3 * others.size {
+    "{accounts} in every department but {department_names(others)}"
+  } else {
+    "{accounts} in {department_names(region.departments)}"
+  }
+}
+
+// A term, the line or side that it's written in, and its sign there, counting any parentheses.
+data Mention { term: Term, owner: Text, sign: Int }
+
+fn Mention.row(self, role: Str) -> Text {
+  verb = if @sign > 0 { "adds" } else { "subtracts" }
+  "      in:{@term.line_number}: {role}{@owner} {verb} {@term.operand.label()}"
+}
+
+fn Mention.barrier_row(self, restriction: Int) -> Text {
+  how = match @term.restrictions[restriction] {
+    :only_in(listed) => "only in {department_names(listed)}"
+    :not_in(listed) => "not in {department_names(listed)}"
+    :except(excluded) => "except {excluded.label()}"
+  }
+
+  "      in:{@term.line_number}: kept out: {@owner} takes {@term.operand.label()} {how}"
+}
+
+type Side { label: Text, owner: Text, terms: List<Term> }
+
+fn Side.new(sample: Sample, terms: [Term], name: Str) -> Side {
+  match model.lone_operand(terms) {
+    some(:line(line)) => Side { label: "L{line}", owner: "L{line}", terms: sample.lines[line] }
+    some(:accounts(first, last)) => {
+      Side { label: Operand.accounts(first, last).label(), owner: name, terms }
+    }
+    some(:group(_)) | none => Side { label: name, owner: name, terms }
+  }
+}
+
+fn Side.rows(self, sample: Sample, region: Region, weight: Int) -> List<Text> {
+  run = region.run
+  pairs = sample.pairs().filter(pair => {
+    run.first <= pair.block <= run.last and region.departments.has(pair.department)
+  })
+
+  sources = pairs.flat_map(pair => sample.sources(@terms, pair))
+  var rows: List<Text> = ["    {@label} has weight {signed(weight)}"]
+  for mention in @mentions(
+    sample,
+    term => term.operand is :group(_) or sources.has(term.line_number),
+  ) {
+    if sources.has(mention.term.line_number) { rows.push(mention.row("")) }
+  }
+
+  if weight != 0 { return rows }
+
+  mentions = @mentions(sample, _ => true)
+  for barrier in Set.of(pairs.flat_map(pair => sample.barriers(@terms, pair))) {
+    mention = mentions.first_where(each_one => each_one.term.line_number == barrier.line_number)
+      else panic("a barrier is one of the side's terms")
+    rows.push(mention.barrier_row(barrier.restriction))
+  }
+
+  with_barriers_sorted(rows) + nearest_rows(mentions, run)
+}
+
+fn nearest_rows(mentions: [Mention], run: Run) -> List<Text> {
+  var below = List<(Int, Int, Text)>(), above = List<(Int, Text)>()
+  for mention in mentions {
+    :accounts(first, last) = mention.term.operand else continue
+    if last < run.first {
+      below.push((last, first, mention.row("nearest below: ")))
+    } else if first > run.last {
+      above.push((first, mention.row("nearest above: ")))
+    } else {
+      return []
+    }
+  }
+
+  // Of two ranges below that end together the wider is shown, and otherwise the one that's read
+  // first.
+  [below.min_by(range => (-range.0, range.1))?.2, above.min_by(range => range.0)?.1].filter_map(
+    row => row
+  )
+}
+
+// Lists the wanted terms once each, with each subtotal or group before its own terms.
+fn Side.mentions(self, sample: Sample, is_wanted: fn(Term) -> Bool) -> List<Mention> {
+  var listed = List<Mention>()
+  var pending = @terms.reversed().map(term => Mention { term, owner: @owner, sign: term.sign })
+  while pending.pop() is some(mention) {
+    if listed.has(mention) or not is_wanted(mention.term) { continue }
+
+    (owner, sign) = if mention.term.operand is :line(line) {
+      ("L{line}", 1)
+    } else {
+      (mention.owner, mention.sign)
+    }
+
+    for term in reverse sample.terms_in(mention.term.operand) {
+      pending.push(Mention { term, owner, sign: sign * term.sign })
+    }
+
+    listed.push(mention)
+  }
+
+  listed
+}
+
+// Nothing says what order a side's barriers come in, so both versions are sorted to be compared.
+pub fn with_barriers_sorted(rows: [Text]) -> List<Text> {
+  rows.chunks_by(row => row.contains(": kept out: ")).flat_map(run => {
+    if run[0].contains(": kept out: ") { run.sorted() } else { copy run }
+  })
+}

@@ -1,5 +1,5 @@
 // These tests run the real main on a simulated machine.
-import server/scenarios { CommandResult, run_command, start_command }
+import server/scenarios { CommandResult, run_command, start_command, write_file }
 import ./model { Sample }
 import ./model_report
 
@@ -166,6 +166,41 @@ test "a file that can't be checked never passes" with scenarios {
     ("expand in A B", "line A = 1", "in: there's no line named B"),
   )
   expect_run(arguments, text, refused(message))
+}
+
+test "a mistake in any term of a random statement is refused, with its place" with scenarios {
+  sample = Sample.new(each(0..12))
+  (mistake, column, message) = each(
+    ("+ Unknown", 3, "there's no line named Unknown"),
+    ("+ 1 except Unknown", 12, "there's no line named Unknown"),
+    ("+ 1 not in Unknown", 12, "there's no department named Unknown"),
+    ("+ 2..1", 3, "this range ends before it starts"),
+    ("+ 1-2", 4, "write `..` for a range, or put spaces around `-` to subtract"),
+  )
+  scenarios.run(main, autostart: false, () => {
+    rows = sample.text.lines()
+    for at, row in rows {
+      if not row.starts_with("+") and not row.starts_with("-") { continue }
+
+      write_file("in", "{rows[..at].join("\n")}\n{mistake}\n{rows[at..].join("\n")}")
+      expect run_command("check in") == refused("in:{at + 1}:{column}: {message}")
+    }
+  })
+}
+
+test "a file that isn't UTF-8 is refused" with scenarios {
+  scenarios.run(main, autostart: false, () => {
+    write_file("in", concat(["check 1 = 1 # caf", [0xE9]]))
+    expect run_command("check in") == refused("in: it isn't UTF-8 text")
+  })
+}
+
+test "a mistake in the command exits with 2, and gives no verdict" with scenarios {
+  scenarios.run(main, autostart: false, files: [("in", "check 1 = 1")], () => {
+    for arguments in ["", "check", "verify in", "check in in", "check in --chart", "check in -x"] {
+      expect run_command(arguments) is CommandResult { exit_code: 2, stdout: "", .. }
+    }
+  })
 }
 
 test "a weight that overflows is refused, and doesn't wrap around to 0" with scenarios {

@@ -19,6 +19,15 @@ test "a filter or an exclusion applies to the term before it" {
   expect holds("check (1..5 + 1..9) except Low = 6..9  line Low = -1..5")
 }
 
+test "a number's leading zeros mean nothing in an account, but they do in a department" {
+  expect holds("check 0010..00019 = 10..19")
+  expect not holds("departments 10, 010  check 1 in 10 = 1 in 010")
+}
+
+test "a line and a department may share a name, and names differ by their case" {
+  expect holds("departments A, a  line A = 1 in A  line a = 1 in a  check A + a = 1")
+}
+
 test "a name has to be declared exactly once" {
   expect refusal("line A = Payrol") == "1:10: there's no line named Payrol"
   expect refusal("check 1 = 1 except \"No such\"") == "1:20: there's no line named \"No such\""

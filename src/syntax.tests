@@ -52,6 +52,11 @@ test "a mistake is reported with its place" {
   expect refusal("line A = {"(".repeat(5000)}").ends_with("the parentheses are nested too deeply")
 }
 
+fn nested(depth: Size) -> Text { "line A = {"(".repeat(depth)}1{")".repeat(depth)}" }
+
+expect refusal(nested(999)) == "accepted"
+expect refusal(nested(1000)).ends_with("the parentheses are nested too deeply")
+
 expect spelled("Payroll") == "Payroll"
 expect spelled("Net income") == "\"Net income\""
 expect spelled("check") == "\"check\""

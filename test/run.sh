@@ -29,5 +29,16 @@ expect_text out 'Omission: account 20'
 expect_exit 2 "$PROGRAM" check missing
 expect_text err 'no such file or folder'
 
+echo 'line Cash = 10..19' > lines
+expect_exit 0 "$PROGRAM" expand lines
+expect_text out '+1 accounts 10..19'
+
+# A verdict that nobody could read isn't a pass, or a difference either.
+without_output() { "$@" >&-; }
+for arguments in 'check equal' 'check gap' 'expand lines'; do
+  expect_exit 3 without_output "$PROGRAM" $arguments
+  expect_text err 'the output is incomplete'
+done
+
 expect_exit 0 "$PROGRAM" --help
 expect_text out usage

@@ -51,9 +51,10 @@ const keywords: List<Text> = ["departments", "line", "check", "in", "not", "exce
 pub fn parse(text: Str) -> File {
   var input = scan.new(text, scan.Comments { line: "#" }), file = File {}
 
-  // An editor may show a lone CR as a line break, but a comment would go on and hide what follows.
-  for at, byte in text.bytes {
-    if byte == '\r' and text.get(at + 1) != '\n' {
+  // An editor may show these as line breaks, but a comment would go on and hide what follows.
+  for (at, char) in unicode.char_indices(text) {
+    is_lone_cr = char == '\r' and text.get(at + 1) != '\n'
+    if is_lone_cr or char is '\u{B}' | '\u{85}' | '\u{2028}' | '\u{2029}' {
       fail input.error_at(at, "a line has to end with LF or CR LF")
     }
   }

@@ -36,6 +36,12 @@ test "what could be read in two ways is refused" {
   expect refusal("check 1 = 1 # fine\rcheck 1 = 2") == "1:19: a line has to end with LF or CR LF"
 }
 
+test "a check can't hide in a comment, after what only looks like a line break" {
+  line_break = each("\u{B}", "\u{85}", "\u{2028}", "\u{2029}")
+  expect refusal("check 1 = 1 # fine{line_break}check 1 = 2")
+    == "1:19: a line has to end with LF or CR LF"
+}
+
 test "a mistake is reported with its place" {
   expect refusal("line A = 9..1") == "1:10: this range ends before it starts"
   expect refusal("line A = 1..") == "1:13: {expected_account}"

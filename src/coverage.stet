@@ -23,6 +23,11 @@ data Step { from: Account, weight: Int }
 pub type Coverage { steps: List<Step> }
   claim is_rising(@steps)
 
+  // A step that changed nothing would split a region in two.
+  claim every i, step in @steps {
+    step.weight != if i == 0 { 0 } else { @steps[i - 1].weight }
+  }
+
 spec fn is_rising(steps: [Step]) -> Bool {
   every j in 0..steps.size {
     every i in 0..j { steps[i].from < steps[j].from }
@@ -61,6 +66,19 @@ spec fn is_true_of(span: Span, left: Coverage, right: Coverage) -> Bool {
       left.weight(account) == span.left and right.weight(account) == span.right
     }
   }
+}
+
+// One of the two weights is different for the account before this one, if both accounts exist.
+spec fn is_border(left: Coverage, right: Coverage, account: Int) -> Bool {
+  account == 0
+    or account == max_account + 1
+    or left.weight(account - 1) != left.weight(account)
+    or right.weight(account - 1) != right.weight(account)
+}
+
+// The span couldn't be made longer at either end.
+spec fn is_longest(span: Span, left: Coverage, right: Coverage) -> Bool {
+  is_border(left, right, span.accounts.first) and is_border(left, right, span.accounts.last + 1)
 }
 
 // The first account after the first `count` spans.
@@ -103,9 +121,23 @@ proof fn stretch_is_level(steps: [Step], stretch: Int) {
   if stretch < steps.size { stretch_is_level(steps[..steps.size - 1], stretch) }
 }
 
-// Cuts all the account numbers into spans, wherever either weight changes.
+proof fn weight_changes_at_step(covered: Coverage, step: Size) {
+  claim if covered.steps.get(step) is some(found) {
+    covered.weight(found.from - 1) != covered.weight(found.from) or found.from == 0
+  }
+
+  if step < covered.steps.size {
+    stretch_is_level(covered.steps, step)
+    stretch_is_level(covered.steps, step + 1)
+  }
+}
+
+// Cuts all the account numbers into spans, just where either weight changes.
 fn align(left: Coverage, right: Coverage) -> List<Span> {
-  claim every span in result { is_true_of(span, left, right) }
+  claim every span in result {
+    is_true_of(span, left, right) and is_longest(span, left, right)
+  }
+
   claim every i in 0..result.size { result[i].accounts.first == end_of(result, i) }
   claim end_of(result, result.size) == max_account + 1
 
@@ -114,6 +146,7 @@ fn align(left: Coverage, right: Coverage) -> List<Span> {
   spans.reserve(left.steps.size + right.steps.size + 1)
   while first <= max_account {
     invariant first == end_of(spans, spans.size)
+    invariant is_border(left, right, first)
     invariant on_left == 0 or left.steps[on_left - 1].from <= first
     invariant on_right == 0 or right.steps[on_right - 1].from <= first
 
@@ -126,6 +159,8 @@ fn align(left: Coverage, right: Coverage) -> List<Span> {
 
     proof stretch_is_level(left.steps, on_left)
     proof stretch_is_level(right.steps, on_right)
+    proof weight_changes_at_step(left, on_left)
+    proof weight_changes_at_step(right, on_right)
     end = min(left.stretch_end(on_left), right.stretch_end(on_right))
     spans.push(Span {
       accounts: Range { first, last: end - 1 },
@@ -178,6 +213,7 @@ pub fn combine(operator: Operator, left: Coverage, right: Coverage) -> Coverage?
   steps.reserve(spans.size)
   for at, span in spans {
     invariant every step in steps { step.from < end_of(spans, at) }
+    invariant previous == if steps.is_empty() { 0 } else { steps[steps.size - 1].weight }
     invariant every account: Account {
       weight_in(steps, account)
         == if account < end_of(spans, at) {
@@ -197,13 +233,23 @@ pub fn combine(operator: Operator, left: Coverage, right: Coverage) -> Coverage?
   Coverage { steps }
 }
 
+// These are the longest spans in which the two have different weights, and none is missing.
+pub spec fn are_mismatches(spans: [Span], left: Coverage, right: Coverage) -> Bool {
+  (every span in spans {
+    span.left != span.right and is_true_of(span, left, right) and is_longest(span, left, right)
+  })
+    and every account: Account {
+      if left.weight(account) != right.weight(account) {
+        any span in spans { span.accounts.has(account) }
+      }
+    }
+}
+
 // Returns the spans in which the two have different weights, in order.
 pub fn mismatches(left: Coverage, right: Coverage) -> List<Span> {
-  claim every span in result { span.left != span.right and is_true_of(span, left, right) }
-  claim every account: Account {
-    if left.weight(account) != right.weight(account) {
-      any span in result { span.accounts.has(account) }
-    }
+  claim are_mismatches(result, left, right)
+  claim every j in 0..result.size {
+    every i in 0..j { result[i].accounts.last < result[j].accounts.first }
   }
 
   spans = align(left, right)

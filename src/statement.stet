@@ -2,7 +2,7 @@
 // subtotal comes before whatever uses it.
 import graph
 import scan
-import ./comparison { Difference, Sides, are_complete, are_real }
+import ./comparison { Difference, Sides, are_right }
 import ./coverage { Account }
 import ./formulas { Department, Filter, Formulas, Node, NodeId }
 import ./syntax { Definition, Name, Operand, Term, spelled }
@@ -48,13 +48,14 @@ pub fn Statement.differences(self) -> List<List<Difference>> {
   claim if succeeds { result.size == @checks.size }
   claim if succeeds {
     every at, check in @checks {
-      are_real(result[at], @formulas, check.sides, @department_count())
-        and are_complete(result[at], @formulas, check.sides, @department_count())
+      are_right(result[at], @formulas, check.sides, @department_count())
     }
   }
 
   claim if succeeds {
     every at, check in @checks { result[at].is_empty() == @holds(check) }
+  } by {
+    comparison.none_just_when_equal(result[at], @formulas, check.sides, @department_count())
   }
 
   comparison.compare(@formulas, @checks.map(check => check.sides), @department_count())

@@ -48,8 +48,19 @@ pub fn Formulas.new() -> Formulas { Formulas { nodes: [] } }
 
 pub fn Formulas.add(edit self, take node: Node) -> NodeId {
   require node.is_built_on_first(@nodes.size)
+  claim result == (old @nodes).size and @nodes == old @nodes + [node]
+  claim @extends(old self)
 
+  spec before = self
   @nodes.push(node)
+  prove every id in 0..before.nodes.size {
+    every account: Account, department: Department {
+      @weight(id, account, department) == before.weight(id, account, department)
+    }
+  } by {
+    later_nodes_change_nothing(before, self, id, account, department)
+  }
+
   @nodes.size - 1
 }
 
@@ -68,6 +79,37 @@ pub spec fn Formulas.weight(self, id: Int, account: Account, department: Departm
     }
     :combined(operator, left, right) => {
       operator.exact(@weight(left, account, department), @weight(right, account, department))
+    }
+  }
+}
+
+// It has all the earlier nodes, and they have the weights that they had.
+pub spec fn Formulas.extends(self, earlier: Formulas) -> Bool {
+  earlier.nodes.size <= @nodes.size and every id: NodeId, account: Account, department: Department {
+    if id < earlier.nodes.size {
+      @weight(id, account, department) == earlier.weight(id, account, department)
+    }
+  }
+}
+
+proof fn later_nodes_change_nothing(
+  earlier: Formulas,
+  later: Formulas,
+  id: NodeId,
+  account: Account,
+  department: Department,
+) {
+  require earlier.nodes.is_prefix_of(later.nodes), id < earlier.nodes.size
+  claim later.weight(id, account, department) == earlier.weight(id, account, department)
+  decreases id
+
+  match earlier.nodes[id] {
+    :nothing | :accounts(_) => {}
+    :subtotal(inner) | :filtered(inner, _) =>
+      later_nodes_change_nothing(earlier, later, inner, account, department)
+    :combined(_, left, right) => {
+      later_nodes_change_nothing(earlier, later, left, account, department)
+      later_nodes_change_nothing(earlier, later, right, account, department)
     }
   }
 }

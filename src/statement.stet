@@ -1,9 +1,11 @@
 // Turns a statement file into formulas. It looks up every name, and orders the lines so that a
 // subtotal comes before whatever uses it.
+part proofs/statement
+
 import graph
 import scan
-import ./comparison { Difference, Sides, are_right }
-import ./coverage { Account }
+import ./comparison { Difference, Sides, are_disjoint, are_in_order, are_right }
+import ./coverage { Account, Span, max_account }
 import ./formulas { Department, Filter, Formulas, Node, NodeId }
 import ./syntax { Definition, Name, Operand, Term, spelled }
 
@@ -61,16 +63,58 @@ pub fn Statement.differences(self) -> List<List<Difference>> {
   comparison.compare(@formulas, @checks.map(check => check.sides), @department_count())
 }
 
+// The region is a longest run of accounts that the line counts, with the span's left weight.
+pub spec fn Statement.is_run(self, line: Line, span: Span, department: Department) -> Bool {
+  (first, last) = (span.accounts.first, span.accounts.last)
+  span.left != 0
+    and (every account: Account {
+      if first <= account <= last {
+        @formulas.weight(line.node, account, department) == span.left
+      }
+    })
+    and (first == 0 or @formulas.weight(line.node, first - 1, department) != span.left)
+    and (last == max_account or @formulas.weight(line.node, last + 1, department) != span.left)
+}
+
+// The regions have each pair that the line counts, once and with its weight, and no other pair.
+pub spec fn Statement.are_regions_of(self, line: Line, regions: [Difference]) -> Bool {
+  (every region in regions {
+    region.departments.size > 0 and every department: Department {
+      region.departments.has(department)
+        == (department < @department_count() and @is_run(line, region.span, department))
+    }
+  })
+    and (every department: Department, account: Account {
+      if department < @department_count()
+          and @formulas.weight(line.node, account, department) != 0 {
+        any region in regions { region.has(account, department) }
+      }
+    })
+    and are_disjoint(regions)
+    and are_in_order(regions)
+}
+
 // Returns the regions that each of these lines counts, as its differences from an empty formula.
 // The line's weight is each span's left one.
 pub fn Statement.regions(self, lines: [Line]) -> List<List<Difference>> {
+  require every line in lines { line.node < @formulas.nodes.size }
+  claim if succeeds { result.size == lines.size }
+  claim if succeeds {
+    every at, line in lines { @are_regions_of(line, result[at]) }
+  }
+
   var all = copy @formulas
   zero = all.add(:nothing)
-  comparison.compare(
+  regions = comparison.compare(
     all,
     lines.map(line => Sides { left: line.node, right: zero }),
     @department_count(),
   )
+  prove every at, line in lines { @are_regions_of(line, regions[at]) } by {
+    differences_from_zero_are_regions(self, line, regions[at], all, zero)
+  }
+
+  regions
 }
 
 pub fn read(text: Str) -> Statement {

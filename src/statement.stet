@@ -7,6 +7,7 @@ import scan
 import ./comparison { Difference, Sides, are_disjoint, are_in_order, are_right }
 import ./coverage { Account, Span, max_account }
 import ./formulas { Department, Filter, Formulas, Node, NodeId }
+import ./meaning { Point }
 import ./syntax { Definition, Name, Operand, Term, spelled }
 
 const left_side = "the left side"
@@ -192,6 +193,30 @@ type Builder {
   formulas: Formulas = Formulas.new(),
   origins: List<Origin> = [],
 }
+  claim every _, id in @line_nodes { id < @formulas.nodes.size }
+
+// The point is in this department, and supposes the right weight for each line that's built so far.
+spec fn Builder.agrees(self, point: Point, department: Department) -> Bool {
+  (every name, position in @departments.positions {
+    (point.department == name) == (department == position)
+  })
+    and every name, position in @lines.positions {
+      if @line_nodes.get(position) is some(id) {
+        point.lines.get(name) == @formulas.weight(id, point.account, department)
+      }
+    }
+}
+
+// Nodes have been added, and nothing else that gives them a meaning has changed.
+spec fn Builder.extends(self, earlier: Builder) -> Bool {
+  @formulas.extends(earlier.formulas)
+    and identical(@departments, earlier.departments)
+    and identical(@lines, earlier.lines)
+    and identical(@line_nodes, earlier.line_nodes)
+    and every point: Point, department: Department {
+      @agrees(point, department) == earlier.agrees(point, department)
+    }
+}
 
 fn Builder.subtotals_first(self, definitions: [Definition]) -> List<u32> {
   used = definitions.map(definition => @lines_used(definition.terms))
@@ -226,12 +251,23 @@ fn Builder.lines_in(self, operand: Operand) -> List<Int> {
 data Scope { owner: Text, is_subtracted: Bool = false }
 
 fn Builder.add(edit self, take node: Node, term: Term, take description: Text? = none) -> NodeId {
+  claim @extends(old self) and @formulas.nodes.get(result) == node
+
   @origins.push(Origin { line_number: @index.line_at(term.offset), description })
   @formulas.add(node)
 }
 
 // A side that only names a line is that line, so its explanation starts with the line's own terms.
 fn Builder.add_side(edit self, terms: [Term], owner: Str) -> NodeId {
+  claim if succeeds { @extends(old self) and result < @formulas.nodes.size }
+  claim if succeeds {
+    every point: Point, department: Department {
+      if @agrees(point, department) {
+        @formulas.weight(result, point.account, department) == point.formula_weight(terms)
+      }
+    }
+  }
+
   if lone_operand(terms) is some(:line(name)) { return @line_node(name) }
   @add_formula(terms, Scope { owner })
 }
@@ -239,6 +275,15 @@ fn Builder.add_side(edit self, terms: [Term], owner: Str) -> NodeId {
 fn Builder.line_node(self, name: Name) -> NodeId { @line_nodes[@lines.position(name)] }
 
 fn Builder.add_formula(edit self, terms: [Term], scope: Scope) -> NodeId {
+  claim if succeeds { @extends(old self) and result < @formulas.nodes.size }
+  claim if succeeds {
+    every point: Point, department: Department {
+      if @agrees(point, department) {
+        @formulas.weight(result, point.account, department) == point.formula_weight(terms)
+      }
+    }
+  }
+
   sum = @add_sum(terms, scope)
   if not terms[0].is_subtracted { return sum }
 
@@ -249,6 +294,21 @@ fn Builder.add_formula(edit self, terms: [Term], scope: Scope) -> NodeId {
 // Adds up the terms, with their signs taken relative to the first one's. It sums each half, since
 // expanding a long formula a term at a time would take quadratic time.
 fn Builder.add_sum(edit self, terms: [Term], scope: Scope) -> NodeId {
+  require not terms.is_empty()
+  claim if succeeds { @extends(old self) and result < @formulas.nodes.size }
+  claim if succeeds {
+    every point: Point, department: Department {
+      if @agrees(point, department) {
+        @formulas.weight(result, point.account, department)
+          == if terms[0].is_subtracted {
+            -point.formula_weight(terms)
+          } else {
+            point.formula_weight(terms)
+          }
+      }
+    }
+  }
+
   if terms is [only] { return @add_term(only, scope) }
 
   half = terms.size / 2
@@ -259,8 +319,26 @@ fn Builder.add_sum(edit self, terms: [Term], scope: Scope) -> NodeId {
 }
 
 fn Builder.add_term(edit self, term: Term, scope: Scope) -> NodeId {
+  claim if succeeds { @extends(old self) and result < @formulas.nodes.size }
+  claim if succeeds {
+    every point: Point, department: Department {
+      if @agrees(point, department) {
+        @formulas.weight(result, point.account, department) == point.term_weight(term)
+      }
+    }
+  }
+
   var id = @add_operand(term.operand, term, scope)
-  for restriction in term.restrictions {
+  for at, restriction in term.restrictions {
+    invariant @extends(old self) and id < @formulas.nodes.size
+    invariant every point: Point, department: Department {
+      if @agrees(point, department) {
+        is_left_out = term.restrictions[..at].count(earlier => point.is_left_out_by(earlier)) > 0
+        @formulas.weight(id, point.account, department)
+          == if is_left_out { 0 } else { point.operand_weight(term.operand) }
+      }
+    }
+
     node: Node = match restriction {
       :only_in(names) => :filtered(id, Filter { listed: @listed(names) })
       :not_in(names) => :filtered(id, Filter { listed: @listed(names), is_negated: true })
@@ -278,6 +356,15 @@ fn Builder.add_term(edit self, term: Term, scope: Scope) -> NodeId {
 }
 
 fn Builder.add_operand(edit self, operand: Operand, term: Term, scope: Scope) -> NodeId {
+  claim if succeeds { @extends(old self) and result < @formulas.nodes.size }
+  claim if succeeds {
+    every point: Point, department: Department {
+      if @agrees(point, department) {
+        @formulas.weight(result, point.account, department) == point.operand_weight(operand)
+      }
+    }
+  }
+
   is_subtracted = term.is_subtracted != scope.is_subtracted
   action = "{scope.owner} {if is_subtracted { "subtracts" } else { "adds" }}"
   match operand {
@@ -288,5 +375,11 @@ fn Builder.add_operand(edit self, operand: Operand, term: Term, scope: Scope) ->
 }
 
 fn Builder.listed(self, names: [Name]) -> List<Department> {
+  claim if succeeds {
+    every point: Point, department: Department {
+      if @agrees(point, department) { result.has(department) == point.is_in(names) }
+    }
+  }
+
   names.map(name => @departments.position(name))
 }

@@ -1,0 +1,45 @@
+// What a file means, going by its terms and names as they're written. This is only for claims, and
+// knows nothing of the nodes that a file is turned into.
+import ./coverage { Account }
+import ./syntax { Definition, Name, Operand, Restriction, Term }
+
+// One account in one department, and a supposed weight for each line there, by its name. The
+// department is none in a file that declares none.
+pub spec data Point { account: Account, department: Text?, lines: SpecMap<Text, Int> }
+
+// A formula's weight is its terms' weights, each added or subtracted.
+pub spec fn Point.formula_weight(self, terms: [Term]) -> Int {
+  terms.sum(term => if term.is_subtracted { -@term_weight(term) } else { @term_weight(term) })
+}
+
+// A term's weight, before its sign, is its operand's, unless a filter or an exclusion leaves it
+// out.
+pub spec fn Point.term_weight(self, term: Term) -> Int {
+  is_left_out = term.restrictions.count(restriction => @is_left_out_by(restriction)) > 0
+  if is_left_out { 0 } else { @operand_weight(term.operand) }
+}
+
+pub spec fn Point.operand_weight(self, operand: Operand) -> Int {
+  match operand {
+    :accounts(range) => if range.first <= @account <= range.last { 1 } else { 0 }
+    :line(name) => @lines.get(name.text) else 0
+    :group(terms) => @formula_weight(terms)
+  }
+}
+
+pub spec fn Point.is_left_out_by(self, restriction: Restriction) -> Bool {
+  match restriction {
+    :only_in(names) => not @is_in(names)
+    :not_in(names) => @is_in(names)
+    :except(excluded) => @operand_weight(excluded) != 0
+  }
+}
+
+pub spec fn Point.is_in(self, departments: [Name]) -> Bool {
+  any name in departments { @department == name.text }
+}
+
+// The line's supposed weight is the weight of its formula.
+pub spec fn Point.satisfies(self, definition: Definition) -> Bool {
+  @lines.get(definition.name.text) == @formula_weight(definition.terms)
+}

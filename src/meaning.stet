@@ -1,7 +1,7 @@
 // What a file means, going by its terms and names as they're written. This is only for claims, and
 // knows nothing of the nodes that a file is turned into.
 import ./coverage { Account }
-import ./syntax { Definition, Name, Operand, Restriction, Term }
+import ./syntax { Definition, File, Name, Operand, Restriction, Term }
 
 // One account in one department, and a supposed weight for each line there, by its name. The
 // department is none in a file that declares none.
@@ -42,4 +42,8 @@ pub spec fn Point.is_in(self, departments: [Name]) -> Bool {
 // The line's supposed weight is the weight of its formula.
 pub spec fn Point.satisfies(self, definition: Definition) -> Bool {
   @lines.get(definition.name.text) == @formula_weight(definition.terms)
+}
+
+pub spec fn Point.solves(self, file: File) -> Bool {
+  every definition in file.definitions { @satisfies(definition) }
 }

@@ -8,7 +8,7 @@ import ./comparison { Difference, Sides, are_disjoint, are_in_order, are_right }
 import ./coverage { Account, Span, max_account }
 import ./formulas { Department, Filter, Formulas, Node, NodeId }
 import ./meaning { Point }
-import ./syntax { Definition, Name, Operand, Term, spelled }
+import ./syntax { Definition, Equation, File, Name, Operand, Term, spelled }
 
 const left_side = "the left side"
 const right_side = "the right side"
@@ -118,8 +118,60 @@ pub fn Statement.regions(self, lines: [Line]) -> List<List<Difference>> {
   regions
 }
 
+// The point is in the department that has this position.
+pub spec fn Statement.places(self, point: Point, department: Department) -> Bool {
+  department < @department_count() and point.department == @departments.get(department)
+}
+
+// The point supposes the weight that each line's node has.
+pub spec fn Statement.agrees(self, point: Point, department: Department) -> Bool {
+  every line in @lines {
+    point.lines.get(line.name) == @formulas.weight(line.node, point.account, department)
+  }
+}
+
+// At this point, each side's node has the weight of the side as it's written.
+pub spec fn Check.means(
+  self,
+  equation: Equation,
+  all: Formulas,
+  point: Point,
+  department: Department,
+) -> Bool {
+  all.weight(@sides.left, point.account, department) == point.formula_weight(equation.left)
+    and all.weight(@sides.right, point.account, department) == point.formula_weight(equation.right)
+}
+
+// It has the file's departments, lines and checks, and no others. The weights of its lines are the
+// only ones that satisfy the file's definitions, and each check's sides have their formulas'
+// weights.
+pub spec fn Statement.means(self, file: File) -> Bool {
+  @departments.size == file.departments.size
+    and @lines.size == file.definitions.size
+    and @checks.size == file.equations.size
+    and (every at, name in file.departments { @departments[at] == name.text })
+    and (every at, definition in file.definitions { @lines[at].name == definition.name.text })
+    and every point: Point, department: Department {
+      if @places(point, department) {
+        @agrees(point, department) == point.solves(file)
+          and if point.solves(file) {
+            every at, equation in file.equations {
+              @checks[at].means(equation, @formulas, point, department)
+            }
+          }
+      }
+    }
+}
+
 pub fn read(text: Str) -> Statement {
-  file = syntax.parse(text)
+  claim if succeeds { syntax.parse(text) returns file and result.means(file) }
+
+  build(text, syntax.parse(text))
+}
+
+fn build(text: Str, file: File) -> Statement {
+  claim if succeeds { result.means(file) }
+
   var builder = Builder {
     text,
     index: scan.LineIndex.new(text),
@@ -127,29 +179,32 @@ pub fn read(text: Str) -> Statement {
     lines: Names.new(text, "line", file.definitions.map(definition => definition.name)),
   }
 
-  for position in builder.subtotals_first(file.definitions) {
-    definition = file.definitions[position]
-    scope = Scope { owner: spelled(definition.name.text) }
-    builder.line_nodes[position] = builder.add_formula(definition.terms, scope)
-  }
-
-  checks = file.equations.map(equation => Check {
-    line_number: builder.index.line_at(equation.offset),
-    sides: Sides {
-      left: builder.add_side(equation.left, left_side),
-      right: builder.add_side(equation.right, right_side),
-    },
-    left_label: lone_operand(equation.left)?.label() else left_side,
-    right_label: lone_operand(equation.right)?.label() else right_side,
-  })
-
-  Statement {
+  builder.add_lines(file.definitions)
+  checks = builder.add_checks(file.equations)
+  spec built = builder
+  loaded = Statement {
     departments: builder.departments.positions.keys(),
     lines: builder.lines.positions.map((name, at) => Line { name, node: builder.line_nodes[at] }),
     checks,
     formulas: builder.formulas,
     origins: builder.origins,
   }
+
+  prove every point: Point, department: Department {
+    if loaded.places(point, department) { built.places(point, department) }
+  }
+
+  prove every point: Point, department: Department {
+    if loaded.places(point, department) { built.agrees(point, department) == point.solves(file) }
+  }
+
+  prove every point: Point, department: Department {
+    if loaded.places(point, department) {
+      built.agrees(point, department) == loaded.agrees(point, department)
+    }
+  }
+
+  loaded
 }
 
 // Returns a formula's operand, if there's no more to the formula than that.
@@ -162,9 +217,20 @@ fn lone_operand(terms: [Term]) -> Operand? {
 // The declared names of one kind, each with its position among them.
 type Names { text: Str, kind: Str, positions: Map<Text, Size> }
 
+// It has just these names, in this order.
+spec fn are_positions(positions: Map<Text, Size>, declared: [Name]) -> Bool {
+  positions.size == declared.size and every at, entry in positions.entry_list() {
+    entry.key == declared[at].text and entry.value == at
+  }
+}
+
 fn Names.new(text: Str, kind: Str, declared: [Name]) -> Names {
+  claim if succeeds { are_positions(result.positions, declared) }
+
   var positions = Map<Text, Size>()
   for position, name in declared {
+    invariant are_positions(positions, declared[..position])
+
     if positions.has(name.text) {
       fail mistake(text, name, "there's already a {kind} named {spelled(name.text)}")
     }
@@ -195,16 +261,19 @@ type Builder {
 }
   claim every _, id in @line_nodes { id < @formulas.nodes.size }
 
+spec fn Builder.places(self, point: Point, department: Department) -> Bool {
+  every name, position in @departments.positions {
+    (point.department == name) == (department == position)
+  }
+}
+
 // The point is in this department, and supposes the right weight for each line that's built so far.
 spec fn Builder.agrees(self, point: Point, department: Department) -> Bool {
-  (every name, position in @departments.positions {
-    (point.department == name) == (department == position)
-  })
-    and every name, position in @lines.positions {
-      if @line_nodes.get(position) is some(id) {
-        point.lines.get(name) == @formulas.weight(id, point.account, department)
-      }
+  @places(point, department) and every name, position in @lines.positions {
+    if @line_nodes.get(position) is some(id) {
+      point.lines.get(name) == @formulas.weight(id, point.account, department)
     }
+  }
 }
 
 // Nodes have been added, and nothing else that gives them a meaning has changed.
@@ -218,7 +287,114 @@ spec fn Builder.extends(self, earlier: Builder) -> Bool {
     }
 }
 
+fn Builder.add_lines(edit self, definitions: [Definition]) {
+  proved require are_positions(@lines.positions, definitions.map(definition => definition.name))
+  proved require @line_nodes.is_empty()
+  claim if succeeds {
+    every position in 0..definitions.size { @line_nodes.has(position) }
+  }
+
+  claim if succeeds {
+    every point: Point, department: Department {
+      if @places(point, department) {
+        @agrees(point, department)
+          == every definition in definitions { point.satisfies(definition) }
+      }
+    }
+  }
+
+  order = @subtotals_first(definitions)
+  for done, position in order {
+    invariant identical(@lines, old @lines) and identical(@departments, old @departments)
+    invariant every earlier in order[..done] { @line_nodes.has(earlier) }
+    invariant every point: Point, department: Department {
+      if @places(point, department) {
+        @agrees(point, department) == every at, definition in definitions {
+          if @line_nodes.has(at) { point.satisfies(definition) }
+        }
+      }
+    }
+
+    @add_line(definitions[position], position)
+  }
+}
+
+fn Builder.add_line(edit self, definition: Definition, position: Size) {
+  require not @line_nodes.has(position)
+  proved require @lines.positions.get(definition.name.text) == position
+  proved require every name, at in @lines.positions {
+    if at == position { name == definition.name.text }
+  }
+
+  claim identical(@lines, old @lines) and identical(@departments, old @departments)
+  claim if succeeds {
+    every at: Size {
+      @line_nodes.has(at) == (at == position or (old @line_nodes).has(at))
+    }
+  }
+
+  claim if succeeds {
+    every point: Point, department: Department {
+      @agrees(point, department)
+        == ((old self).agrees(point, department) and point.satisfies(definition))
+    }
+  }
+
+  id = @add_formula(definition.terms, Scope { owner: spelled(definition.name.text) })
+  spec before = self
+  @line_nodes[position] = id
+  prove every point: Point, department: Department {
+    @agrees(point, department)
+      == (before.agrees(point, department)
+        and point.lines.get(definition.name.text)
+          == @formulas.weight(id, point.account, department))
+  }
+}
+
+fn Builder.add_checks(edit self, equations: [Equation]) -> List<Check> {
+  claim if succeeds { @extends(old self) and result.size == equations.size }
+  claim if succeeds {
+    every point: Point, department: Department {
+      if @agrees(point, department) {
+        every at, check in result { check.means(equations[at], @formulas, point, department) }
+      }
+    }
+  }
+
+  var checks = List<Check>()
+  for equation in equations {
+    invariant @extends(old self)
+    invariant every check in checks {
+      check.sides.left < @formulas.nodes.size and check.sides.right < @formulas.nodes.size
+    }
+
+    invariant every point: Point, department: Department {
+      if @agrees(point, department) {
+        every at, check in checks { check.means(equations[at], @formulas, point, department) }
+      }
+    }
+
+    checks.push(Check {
+      line_number: @index.line_at(equation.offset),
+      sides: Sides {
+        left: @add_side(equation.left, left_side),
+        right: @add_side(equation.right, right_side),
+      },
+      left_label: lone_operand(equation.left)?.label() else left_side,
+      right_label: lone_operand(equation.right)?.label() else right_side,
+    })
+  }
+
+  checks
+}
+
 fn Builder.subtotals_first(self, definitions: [Definition]) -> List<u32> {
+  claim if succeeds {
+    every position in 0..definitions.size {
+      any listed in result { listed == position }
+    }
+  }
+
   used = definitions.map(definition => @lines_used(definition.terms))
   graph.Graph.of_lists(used).reverse_toposort() catch cycle {
     first = definitions[cycle.nodes[0]].name

@@ -6,6 +6,7 @@ import system
 import ./chart { Chart }
 import ./findings
 import ./formulas { WeightOverflow }
+import ./meaning
 import ./report { Report }
 import ./statement { Line, Statement }
 import ./syntax { spelled }
@@ -33,9 +34,15 @@ table Exit    | code: u8 {
 }
 
 // Why the command couldn't give an answer.
-type Failure { exit: Exit = :bad_input, message: Text }
+type Failure { exit: Exit = :bad_input, message: Text } where exit is :bad_input | :output_lost
 
 fn main() -> u8 {
+  // A failure never looks like a verdict.
+  claim if run_checks called {
+    (result == 0) == (run_checks returned :success)
+      and (result == 1) == (run_checks returned :not_equal)
+  }
+
   command = cli.read<Command>("once") catch e { return cli.report(e) }
   exit = run(command) catch failure {
     return io.report(failure.exit.code, "once: {system.unquoted_line(failure.message)}")
@@ -52,6 +59,14 @@ fn run(command: Command) -> Exit {
 }
 
 fn run_checks(file: cli.File, options: CheckOptions) -> Exit {
+  // It passes just when the file has checks and all of them hold, as they're written.
+  claim if succeeds {
+    any syntax.parse(_) returned written {
+      all_hold = every equation in written.equations { meaning.holds(equation, written) }
+      written.equations.size > 0 and result == if all_hold { :success } else { :not_equal }
+    }
+  }
+
   loaded = read_statement(file)
   if loaded.checks.is_empty() {
     fail Failure { message: "{shown(file)}: there's no `check` in it" }

@@ -1,11 +1,16 @@
 // What a file means, going by its terms and names as they're written. This is only for claims, and
 // knows nothing of the nodes that a file is turned into.
 import ./coverage { Account }
-import ./syntax { Definition, File, Name, Operand, Restriction, Term }
+import ./syntax { Definition, Equation, File, Name, Operand, Restriction, Term }
 
 // One account in one department, and a supposed weight for each line there, by its name. The
 // department is none in a file that declares none.
-pub spec data Point { account: Account, department: Text?, lines: SpecMap<Text, Int> }
+pub spec data Point { account: Account, department: Text?, lines: SpecMap<Text, Weight> }
+
+// A whole number of any size. A plain Int in the map would leave out the lines that overflow.
+pub spec data Weight { value: Int }
+
+pub spec fn Point.line_weight(self, name: Text) -> Int { @lines.get(name)?.value else 0 }
 
 // A formula's weight is its terms' weights, each added or subtracted.
 pub spec fn Point.formula_weight(self, terms: [Term]) -> Int {
@@ -22,7 +27,7 @@ pub spec fn Point.term_weight(self, term: Term) -> Int {
 pub spec fn Point.operand_weight(self, operand: Operand) -> Int {
   match operand {
     :accounts(range) => if range.first <= @account <= range.last { 1 } else { 0 }
-    :line(name) => @lines.get(name.text) else 0
+    :line(name) => @line_weight(name.text)
     :group(terms) => @formula_weight(terms)
   }
 }
@@ -41,9 +46,25 @@ pub spec fn Point.is_in(self, departments: [Name]) -> Bool {
 
 // The line's supposed weight is the weight of its formula.
 pub spec fn Point.satisfies(self, definition: Definition) -> Bool {
-  @lines.get(definition.name.text) == @formula_weight(definition.terms)
+  @line_weight(definition.name.text) == @formula_weight(definition.terms)
 }
 
 pub spec fn Point.solves(self, file: File) -> Bool {
   every definition in file.definitions { @satisfies(definition) }
+}
+
+// The spec's meaning of "equal": both sides have the same weight, for every account in each of the
+// file's departments.
+pub spec fn holds(equation: Equation, file: File) -> Bool {
+  every point: Point {
+    is_declared = if file.departments.is_empty() {
+      point.department is none
+    } else {
+      point.is_in(file.departments)
+    }
+
+    if is_declared and point.solves(file) {
+      point.formula_weight(equation.left) == point.formula_weight(equation.right)
+    }
+  }
 }

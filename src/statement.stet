@@ -7,7 +7,7 @@ import scan
 import ./comparison { Difference, Sides, are_disjoint, are_in_order, are_right }
 import ./coverage { Account, Span, max_account }
 import ./formulas { Department, Filter, Formulas, Node, NodeId }
-import ./meaning { Point }
+import ./meaning { Point, Weight }
 import ./syntax { Definition, Equation, File, Name, Operand, Term, spelled }
 
 const left_side = "the left side"
@@ -36,7 +36,7 @@ pub fn Statement.department_count(self) -> Size {
   max(@departments.size, 1)
 }
 
-// The spec's meaning of "equal".
+// Both sides' nodes have the same weight everywhere.
 pub spec fn Statement.holds(self, check: Check) -> Bool {
   every department: Department, account: Account {
     if department < @department_count() {
@@ -126,7 +126,7 @@ pub spec fn Statement.places(self, point: Point, department: Department) -> Bool
 // The point supposes the weight that each line's node has.
 pub spec fn Statement.agrees(self, point: Point, department: Department) -> Bool {
   every line in @lines {
-    point.lines.get(line.name) == @formulas.weight(line.node, point.account, department)
+    point.line_weight(line.name) == @formulas.weight(line.node, point.account, department)
   }
 }
 
@@ -151,6 +151,9 @@ pub spec fn Statement.means(self, file: File) -> Bool {
     and @checks.size == file.equations.size
     and (every at, name in file.departments { @departments[at] == name.text })
     and (every at, definition in file.definitions { @lines[at].name == definition.name.text })
+    and (every j, line in @lines {
+      every i in 0..j { @lines[i].name != line.name }
+    })
     and every point: Point, department: Department {
       if @places(point, department) {
         @agrees(point, department) == point.solves(file)
@@ -163,10 +166,29 @@ pub spec fn Statement.means(self, file: File) -> Bool {
     }
 }
 
-pub fn read(text: Str) -> Statement {
-  claim if succeeds { syntax.parse(text) returns file and result.means(file) }
+// The verdict on each check is the verdict on the equation that's written in the file.
+pub spec fn Statement.decides(self, file: File) -> Bool {
+  @checks.size == file.equations.size and every at, equation in file.equations {
+    @holds(@checks[at]) == meaning.holds(equation, file)
+  }
+}
 
-  build(text, syntax.parse(text))
+pub fn read(text: Str) -> Statement {
+  claim if succeeds {
+    any syntax.parse(parsed) returned file {
+      parsed == text and result.means(file) and result.decides(file)
+    }
+  }
+
+  file = syntax.parse(text)
+  loaded = build(text, file)
+  prove every at, equation in file.equations {
+    loaded.holds(loaded.checks[at]) == meaning.holds(equation, file)
+  } by {
+    loaded.holds_as_written(file, at)
+  }
+
+  loaded
 }
 
 fn build(text: Str, file: File) -> Statement {
@@ -271,7 +293,7 @@ spec fn Builder.places(self, point: Point, department: Department) -> Bool {
 spec fn Builder.agrees(self, point: Point, department: Department) -> Bool {
   @places(point, department) and every name, position in @lines.positions {
     if @line_nodes.get(position) is some(id) {
-      point.lines.get(name) == @formulas.weight(id, point.account, department)
+      point.line_weight(name) == @formulas.weight(id, point.account, department)
     }
   }
 }
@@ -346,7 +368,7 @@ fn Builder.add_line(edit self, definition: Definition, position: Size) {
   prove every point: Point, department: Department {
     @agrees(point, department)
       == (before.agrees(point, department)
-        and point.lines.get(definition.name.text)
+        and point.line_weight(definition.name.text)
           == @formulas.weight(id, point.account, department))
   }
 }

@@ -97,9 +97,24 @@ fn Coverage.stretch_end(self, stretch: Size) -> Int {
 
 // Returns the parts of a range whose weight isn't 0.
 pub fn Coverage.counted_within(self, range: Range) -> List<Range> {
+  claim every account: Account {
+    (any part in result { part.has(account) }) == (range.has(account) and @weight(account) != 0)
+  }
+
   var parts = List<Range>(), first = Int(range.first)
   var stretch = Size(@steps.partition_point(step => step.from <= range.first))
   while first <= range.last {
+    invariant range.first <= first <= range.last + 1
+    invariant first > range.last
+      or (stretch <= @steps.size
+        and first < @stretch_end(stretch)
+        and (stretch == 0 or @steps[stretch - 1].from <= first))
+    invariant every account: Account {
+      (any part in parts { part.has(account) })
+        == (range.first <= account < first and @weight(account) != 0)
+    }
+
+    proof stretch_is_level(@steps, stretch)
     end = min(@stretch_end(stretch), range.last + 1)
     if @stretch_weight(stretch) != 0 { parts.push(Range { first, last: end - 1 }) }
     first = end

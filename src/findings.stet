@@ -1,7 +1,10 @@
 // Traces each difference back to the terms that caused it. The verdict doesn't depend on this.
+part proofs/findings
+
 import ./comparison { Difference, Sides }
-import ./coverage { Coverage, Operator, Range }
-import ./formulas { Department, Node, NodeId }
+import ./coverage { Account, Coverage, Operator, Range }
+import ./formulas { Department, Formulas, Node, NodeId }
+import ./routes { gets_into, is_on_route }
 import ./statement { Statement }
 
 // Why one side of a check has its weight in a region.
@@ -35,7 +38,7 @@ pub fn explain(loaded: Statement, differences: [List<Difference>]) -> List<List<
     // Departments that every filter treats alike have the same differences, for the same reasons.
     if not searched.add(filter_results(nodes, department)) { continue }
 
-    reach = Reach.new(loaded, department)
+    reach = Reach.new(loaded.formulas, department)
     for _, edit inquiry in inquiries { inquiry.search(reach, department) }
   }
 
@@ -95,13 +98,26 @@ fn Inquiry.findings(self, nodes: [Node]) -> List<Finding> {
 
 // The accounts that get into each node in one department. Each has the weight 1, so an account
 // that's added and then subtracted is still there to be traced.
-type Reach { nodes: [Node], by_node: List<Frozen<Coverage>> }
+type Reach { all: read Formulas, department: Department, by_node: List<Frozen<Coverage>> }
+  claim @by_node.size == @all.nodes.size and are_reaches(@by_node, @all, @department)
 
-fn Reach.new(loaded: Statement, department: Department) -> Reach {
-  weights = loaded.formulas.expand(department)
+spec fn are_reaches(by_node: [Frozen<Coverage>], all: Formulas, department: Department) -> Bool {
+  every id, reached in by_node {
+    every account: Account {
+      reached.weight(account) == if gets_into(all, id, account, department) { 1 } else { 0 }
+    }
+  }
+}
+
+fn Reach.new(all: Formulas, department: Department) -> Reach {
+  claim if succeeds { result.all == all and result.department == department }
+
+  weights = all.expand(department)
   empty = Frozen.of(Coverage.empty())
   var by_node = List<Frozen<Coverage>>()
-  for id, node in loaded.formulas.nodes {
+  for id, node in all.nodes {
+    invariant are_reaches(by_node, all, department)
+
     reached = match node {
       :nothing | :accounts(_) => weights[id]
       :subtotal(inner) => by_node[inner]
@@ -115,7 +131,7 @@ fn Reach.new(loaded: Statement, department: Department) -> Reach {
     by_node.push(reached)
   }
 
-  Reach { nodes: loaded.formulas.nodes, by_node }
+  Reach { all, department, by_node }
 }
 
 fn combine_sets(operator: Operator, left: Coverage, right: Coverage) -> Frozen<Coverage> {
@@ -189,15 +205,84 @@ fn Trail.search(edit self, reach: Reach, side: Side) {
 }
 
 fn Trail.find_sources(edit self, reach: Reach, side: Side) {
-  // Shared subtotals can make exponentially many routes, so no part of one is followed twice.
-  var pending: List<(NodeId, Range)> = [(side.root, @accounts)], followed = Set<(NodeId, Range)>()
-  while pending.pop() is some((id, range)) {
-    node = reach.nodes[id]
-    for part in reach.by_node[id].counted_within(range) {
-      @on_routes.add(id)
-      if node is :subtotal(inner) and not followed.add((inner, part)) { continue }
-      for contributor in node.contributors() { pending.push((contributor, part)) }
+  claim every id: NodeId {
+    @on_routes.has(id)
+      == ((old @on_routes).has(id)
+        or reach.passes(Branch { id: side.root, accounts: @accounts }, id))
+  }
+
+  root = Branch { id: side.root, accounts: @accounts }
+  var walk = Walk { pending: [root] }
+  while not walk.pending.is_empty() {
+    invariant walk.is_sound(reach, root, old @on_routes, @on_routes)
+    invariant walk.is_complete(reach, root, @on_routes)
+
+    spec before = walk
+    spec found_before = @on_routes
+    walk.step(reach, edit @on_routes)
+    proof step_stays_sound(reach, root, old @on_routes, before, found_before, walk, @on_routes)
+    proof step_stays_complete(reach, root, before, found_before, walk, @on_routes)
+  }
+}
+
+// A node, and the accounts to follow down from it.
+data Branch { id: NodeId, accounts: Range }
+
+// Shared subtotals can make exponentially many routes, so no branch into one is followed twice.
+type Walk { pending: List<Branch>, followed: Set<Branch> = Set() }
+
+fn Walk.step(edit self, reach: Reach, edit found: Set<NodeId>) {
+  claim @is_step_from(old self, reach, old found, found)
+
+  branch = @pending.pop() else panic("a walk only steps while a branch is pending")
+  spec rest = @pending
+  node = reach.all.nodes[branch.id]
+  parts = reach.by_node[branch.id].counted_within(branch.accounts)
+  prove every account: Account {
+    reach.carries(branch, account) == any part in parts { part.has(account) }
+  }
+
+  prove if not parts.is_empty() { reach.carries(branch, parts[0].first) }
+  if not parts.is_empty() { found.add(branch.id) }
+  for at, part in parts {
+    invariant every next in rest { @pending.has(next) }
+    invariant every next in @pending {
+      rest.has(next) or (node.is_fed_by(next.id) and parts.has(next.accounts))
     }
+
+    invariant every next in @followed { (old @followed).has(next) or @pending.has(next) }
+    invariant every done in parts[..at] {
+      every id: NodeId {
+        if node.is_fed_by(id) {
+          @pending.has(Branch { id, accounts: done })
+            or (old @followed).has(Branch { id, accounts: done })
+        }
+      }
+    }
+
+    if node is :subtotal(inner) and not @followed.add(Branch { id: inner, accounts: part }) {
+      continue
+    }
+
+    @push_contributors(node, part)
+  }
+}
+
+fn Walk.push_contributors(edit self, node: Node, accounts: Range) {
+  claim every next: Branch {
+    @pending.has(next)
+      == ((old @pending).has(next) or (node.is_fed_by(next.id) and next.accounts == accounts))
+  }
+
+  contributors = node.contributors()
+  for at, id in contributors {
+    invariant every next: Branch {
+      @pending.has(next)
+        == ((old @pending).has(next)
+          or (contributors[..at].has(next.id) and next.accounts == accounts))
+    }
+
+    @pending.push(Branch { id, accounts })
   }
 }
 

@@ -34,10 +34,20 @@ pub fn Node.is_built_on_first(self, count: Size) -> Bool {
 
 // The nodes whose accounts this one may count. What's after `except` isn't among them.
 pub fn Node.contributors(self) -> List<NodeId> {
+  claim every id: NodeId { result.has(id) == @is_fed_by(id) }
+
   match self {
     :nothing | :accounts(_) => []
     :subtotal(inner) | :filtered(inner, _) | :combined(:without, inner, _) => [inner]
     :combined(:plus | :minus, left, right) => [left, right]
+  }
+}
+
+pub spec fn Node.is_fed_by(self, id: NodeId) -> Bool {
+  match self {
+    :nothing | :accounts(_) => false
+    :subtotal(inner) | :filtered(inner, _) | :combined(:without, inner, _) => id == inner
+    :combined(:plus | :minus, left, right) => id == left or id == right
   }
 }
 

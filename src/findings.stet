@@ -1,10 +1,10 @@
 // Traces each difference back to the terms that caused it. The verdict doesn't depend on this.
 part proofs/findings
 
-import ./comparison { Difference, Sides }
+import ./comparison { Difference, Sides, are_longest }
 import ./coverage { Account, Coverage, Operator, Range }
 import ./formulas { Department, Formulas, Node, NodeId }
-import ./routes { gets_into, is_on_route }
+import ./routes { brings_in, gets_into, is_on_route }
 import ./statement { Statement }
 
 // Why one side of a check has its weight in a region.
@@ -23,34 +23,119 @@ pub data Causes {
 
 pub data Finding { difference: Difference, left: Causes, right: Causes }
 
+// The sources are just the ranges and subtotals by which any of the region's pairs get into the
+// side.
+pub spec fn Causes.names_sources(self, all: Formulas, side: NodeId, region: Difference) -> Bool {
+  every id: NodeId {
+    @sources.has(id)
+      == (all.nodes.get(id) is some(:accounts(_) | :subtotal(_))
+        and brings_in(all, side, id, region))
+  }
+}
+
+pub spec fn are_explained(
+  differences: [Difference],
+  found: [Finding],
+  all: Formulas,
+  sides: Sides,
+) -> Bool {
+  found.size == differences.size and every at, finding in found {
+    finding.difference == differences[at]
+      and finding.left.names_sources(all, sides.left, differences[at])
+      and finding.right.names_sources(all, sides.right, differences[at])
+  }
+}
+
 // Explains the differences of each of the statement's checks.
 pub fn explain(loaded: Statement, differences: [List<Difference>]) -> List<List<Finding>> {
-  nodes = loaded.formulas.nodes
-  var inquiries = Map<Size, Inquiry>(), departments = Set<Department>()
-  for check, found in differences {
-    if found.is_empty() { continue }
-    inquiries[check] = Inquiry.new(nodes, loaded.checks[check].sides, found)
+  proved require differences.size == loaded.checks.size
+  proved require every at, check in loaded.checks {
+    are_longest(differences[at], loaded.formulas, check.sides, loaded.department_count())
+  }
+
+  claim if succeeds {
+    result.size == differences.size and every at, check in loaded.checks {
+      are_explained(differences[at], result[at], loaded.formulas, check.sides)
+    }
+  }
+
+  all = loaded.formulas
+  var inquiries = List.filled_by(
+    differences.size,
+    at => Inquiry.new(all, loaded.checks[at].sides, differences[at]),
+  )
+  to_search = one_of_each_kind(all, departments_in(differences))
+  for done, department in to_search {
+    invariant inquiries.size == differences.size
+    invariant every at, inquiry in inquiries {
+      inquiry.is_about(all, loaded.checks[at].sides, differences[at])
+        and every searched in to_search[..done] { inquiry.has_searched(all, searched) }
+    }
+
+    reach = Reach.new(all, department)
+    for edit inquiry in inquiries { inquiry.search(reach) }
+  }
+
+  prove every at, inquiry in inquiries {
+    every department: Department { inquiry.has_searched(all, department) }
+  } by {
+    alike_departments_are_searched(
+      inquiry,
+      all,
+      loaded.checks[at].sides,
+      differences[at],
+      loaded.department_count(),
+      to_search,
+    )
+  }
+
+  inquiries.map(inquiry => inquiry.findings(all))
+}
+
+fn departments_in(differences: [List<Difference>]) -> Set<Department> {
+  claim every department: Department {
+    result.has(department) == any found in differences {
+      any difference in found { difference.departments.has(department) }
+    }
+  }
+
+  var departments = Set<Department>()
+  for found in differences {
     for difference in found { departments.extend(difference.departments) }
   }
 
-  var searched = Set<List<Bool>>()
-  for department in departments {
-    // Departments that every filter treats alike have the same differences, for the same reasons.
-    if not searched.add(filter_results(nodes, department)) { continue }
-
-    reach = Reach.new(loaded.formulas, department)
-    for _, edit inquiry in inquiries { inquiry.search(reach, department) }
-  }
-
-  List.filled_by(differences.size, check => inquiries.get(check)?.findings(nodes) else [])
+  departments
 }
 
-fn filter_results(nodes: [Node], department: Department) -> List<Bool> {
-  nodes.filter_map(node => if node is :filtered(_, filter) {
-    filter.keeps(department)
-  } else {
-    none
-  })
+// Departments that every filter treats alike have the same differences, for the same reasons.
+fn one_of_each_kind(all: Formulas, departments: Set<Department>) -> List<Department> {
+  claim every chosen in result { departments.has(chosen) }
+  claim every department in departments {
+    any chosen in result { are_alike(all, department, chosen) }
+  }
+
+  filters = all.nodes.filter_map(node => if node is :filtered(_, filter) { filter } else { none })
+  prove every node in all.nodes {
+    if node is :filtered(_, filter) { filters.has(filter) }
+  }
+
+  var by_results = Map<List<Bool>, Department>()
+  for department in departments {
+    invariant every results, chosen in by_results {
+      departments.has(chosen)
+        and results.size == filters.size
+        and every at, filter in filters { results[at] == filter.keeps(chosen) }
+    }
+
+    invariant every done in departments {
+      _rest.has(done) or any _, chosen in by_results { are_alike(all, done, chosen) }
+    }
+
+    chosen = by_results.get_or_insert(filters.map(filter => filter.keeps(department)), department)
+    prove are_alike(all, department, chosen)
+  }
+
+  by_results.values()
 }
 
 // The search for the causes of one check's differences.
@@ -62,37 +147,86 @@ type Inquiry {
   trails: List<(Trail, Trail)>,  // the left and right one for each difference
 }
 
-fn Inquiry.new(nodes: [Node], sides: Sides, differences: [Difference]) -> Inquiry {
-  var by_department = Map<Department, List<Size>>()
-  for at, difference in differences {
-    for department in difference.departments {
-      by_department.get_or_insert(department, []).push(at)
+fn Inquiry.new(all: Formulas, sides: Sides, differences: [Difference]) -> Inquiry {
+  claim result.is_about(all, sides, differences)
+
+  // A check that holds needs no explaining, so its formulas aren't walked.
+  if differences.is_empty() {
+    return Inquiry {
+      differences,
+      by_department: Map(),
+      left: Side { root: sides.left },
+      right: Side { root: sides.right },
+      trails: [],
     }
   }
 
-  left = Side.new(nodes, sides.left)
-  right = Side.new(nodes, sides.right)
+  left = Side.new(all, sides.left)
+  right = Side.new(all, sides.right)
   trails = differences.map(difference => {
     span = difference.span
     (Trail.new(left, span.accounts, span.left), Trail.new(right, span.accounts, span.right))
   })
 
-  Inquiry { differences, by_department, left, right, trails }
+  Inquiry { differences, by_department: index_by_department(differences), left, right, trails }
 }
 
-fn Inquiry.search(edit self, reach: Reach, department: Department) {
-  positions = @by_department.get(department) else return
-  for at in positions {
+fn index_by_department(differences: [Difference]) -> Map<Department, List<Size>> {
+  claim is_index_of(result, differences)
+
+  var by_department = Map<Department, List<Size>>()
+  for at, difference in differences {
+    invariant is_index_of(by_department, differences[..at])
+
+    for done, department in difference.departments {
+      invariant every other: Department, position: Size {
+        lists(by_department, other, position)
+          == ((position < at and differences[position].departments.has(other))
+            or (position == at and difference.departments[..done].has(other)))
+      }
+
+      by_department.get_or_insert(department, []).push(at)
+    }
+  }
+
+  by_department
+}
+
+fn Inquiry.search(edit self, reach: Reach) {
+  proved require @is_sound(reach.all)
+  claim @is_sound(reach.all) and @differences == old @differences
+  claim @left.root == old @left.root and @right.root == old @right.root
+  claim every department: Department {
+    if department == reach.department or (old self).has_searched(reach.all, department) {
+      @has_searched(reach.all, department)
+    }
+  }
+
+  positions = @by_department.get(reach.department) else return
+  for done, at in positions {
+    invariant @is_sound(reach.all)
+    invariant every department: Department, position: Size {
+      if position < @trails.size
+          and ((old self).has_traced(reach.all, position, department)
+            or (department == reach.department and positions[..done].has(position))) {
+        @has_traced(reach.all, position, department)
+      }
+    }
+
+    prove lists(@by_department, reach.department, at)
     @trails[at].0.search(reach, @left)
     @trails[at].1.search(reach, @right)
   }
 }
 
-fn Inquiry.findings(self, nodes: [Node]) -> List<Finding> {
+fn Inquiry.findings(self, all: Formulas) -> List<Finding> {
+  proved require @is_sound(all) and every department: Department { @has_searched(all, department) }
+  claim are_explained(@differences, result, all, Sides { left: @left.root, right: @right.root })
+
   List.filled_by(@differences.size, at => Finding {
     difference: @differences[at],
-    left: @trails[at].0.causes(nodes, @left),
-    right: @trails[at].1.causes(nodes, @right),
+    left: @trails[at].0.causes(all, @left),
+    right: @trails[at].1.causes(all, @right),
   })
 }
 
@@ -151,18 +285,41 @@ data RangeNode { id: NodeId, range: Range }
 // A filter or an exclusion, and the node that it's applied to.
 data Gate { id: NodeId, inner: NodeId }
 
-fn Side.new(nodes: [Node], root: NodeId) -> Side {
+fn Side.new(all: Formulas, root: NodeId) -> Side {
+  claim result.root == root and result.is_ordered() and result.has_all_ranges(all)
+
   var side = Side { root }
-  for id in in_reading_order(nodes, root, _ => true) {
-    match nodes[id] {
+  ids = in_reading_order(all.nodes, root, _ => true)
+  for at, id in ids {
+    invariant every done in ids[..at] {
+      if all.nodes.get(done) is some(:accounts(range)) {
+        side.ranges.has(RangeNode { id: done, range })
+      }
+    }
+
+    match all.nodes[id] {
       :accounts(range) => side.ranges.push(RangeNode { id, range })
       :filtered(inner, _) | :combined(:without, inner, _) => side.gates.push(Gate { id, inner })
       :nothing | :subtotal(_) | :combined(:plus | :minus, _, _) => {}
     }
   }
 
+  prove every account: Account, department: Department {
+    if gets_into(all, root, account, department) {
+      any node in side.ranges { node.range.has(account) }
+    }
+  } by {
+    routes.every_weight_has_a_source(all, root, account, department)
+    routes_are_listed(all, ids, root, account, department)
+  }
+
   side.ranges.sort_by(node => node.range.first)
-  for node in side.ranges {
+  for at, node in side.ranges {
+    invariant side.furthest.size == at
+    invariant every j in 0..at {
+      every i in 0..=j { side.ranges[i].range.last <= side.furthest[j].range.last }
+    }
+
     leader = side.furthest.last() else node
     side.furthest.push(if node.range.last > leader.range.last { node } else { leader })
   }
@@ -182,6 +339,14 @@ type Trail {
 type Standing = counted | dropped | in_gap(below: NodeId?, above: NodeId?)
 
 fn Trail.new(side: Side, accounts: Range, weight: Int) -> Trail {
+  proved require side.is_ordered()
+  claim result.accounts == accounts and result.on_routes.is_empty()
+  claim if result.standing is :in_gap(..) {
+    every node in side.ranges {
+      node.range.last < accounts.first or accounts.last < node.range.first
+    }
+  }
+
   if weight != 0 { return Trail { accounts, standing: :counted } }
 
   started = side.ranges.partition_point(node => node.range.first <= accounts.last)
@@ -194,6 +359,20 @@ fn Trail.new(side: Side, accounts: Range, weight: Int) -> Trail {
 }
 
 fn Trail.search(edit self, reach: Reach, side: Side) {
+  claim every region: Difference {
+    if (old self).is_sound(reach.all, side.root, region)
+        and region.departments.has(reach.department) {
+      @is_sound(reach.all, side.root, region)
+        and @has_traced(reach.all, side.root, reach.department)
+    }
+  }
+
+  claim every department: Department {
+    if (old self).has_traced(reach.all, side.root, department) {
+      @has_traced(reach.all, side.root, department)
+    }
+  }
+
   match @standing {
     :counted => @find_sources(reach, side)
     :dropped => {
@@ -294,20 +473,55 @@ fn Trail.find_barriers(edit self, reach: Reach, side: Side) {
   }
 }
 
-fn Trail.causes(self, nodes: [Node], side: Side) -> Causes {
+fn Trail.causes(self, all: Formulas, side: Side) -> Causes {
+  claim every region: Difference {
+    if @is_sound(all, side.root, region)
+        and every department in region.departments { @has_traced(all, side.root, department) } {
+      result.names_sources(all, side.root, region)
+    }
+  }
+
   if @standing is :in_gap(below, above) { return Causes { range_below: below, range_above: above } }
 
-  routes = in_reading_order(nodes, side.root, id => @on_routes.has(id))
+  ids = in_reading_order(all.nodes, side.root, id => @on_routes.has(id))
+  prove every id: NodeId, account: Account, department: Department {
+    if @accounts.has(account)
+        and @has_traced(all, side.root, department)
+        and is_on_route(all, side.root, id, account, department) {
+      ids.has(id)
+    }
+  } by {
+    routes_are_listed(all, ids, side.root, account, department)
+  }
+
   Causes {
-    sources: routes.filter(id => nodes[id] is :accounts(_) | :subtotal(_)),
+    sources: ids.filter(id => all.nodes[id] is :accounts(_) | :subtotal(_)),
     barriers: @barriers.keys().sorted(),
   }
 }
 
 // Lists a side's nodes once each, depth first, going only through those that are wanted.
 fn in_reading_order(nodes: [Node], side: NodeId, is_wanted: fn(NodeId) -> Bool) -> List<NodeId> {
+  claim every id in result { is_wanted(id) and id < nodes.size }
+  claim if is_wanted(side) { result.has(side) }
+  claim every id in result {
+    every inner: NodeId {
+      if nodes[id].is_fed_by(inner) and is_wanted(inner) { result.has(inner) }
+    }
+  }
+
   var pending: List<NodeId> = [side], listed = Set<NodeId>()
   while pending.pop() is some(id) {
+    invariant every done in listed { is_wanted(done) and done < nodes.size }
+    invariant if is_wanted(side) { listed.has(side) or pending.has(side) }
+    invariant every done in listed {
+      every inner: NodeId {
+        if nodes[done].is_fed_by(inner) and is_wanted(inner) {
+          listed.has(inner) or pending.has(inner)
+        }
+      }
+    }
+
     if is_wanted(id) and listed.add(id) { pending.append(nodes[id].contributors().reversed()) }
   }
 

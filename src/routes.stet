@@ -1,4 +1,5 @@
 // What it means for a term to bring an account in. This is only for claims.
+import ./comparison { Difference }
 import ./coverage { Account }
 import ./formulas { Department, Formulas, NodeId }
 
@@ -47,6 +48,13 @@ pub spec fn is_on_route(
           or is_on_route(all, right, id, account, department)
       }
     })
+}
+
+// Some pair of the region gets into the node `top` by way of the node `id`.
+pub spec fn brings_in(all: Formulas, top: NodeId, id: NodeId, region: Difference) -> Bool {
+  any account: Account, department: Department {
+    region.has(account, department) and is_on_route(all, top, id, account, department)
+  }
 }
 
 // Whatever a formula counts was brought in by a range that has it.

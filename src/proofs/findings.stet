@@ -169,3 +169,182 @@ proof fn step_loses_nothing(
     }
   }
 }
+
+spec fn Side.is_ordered(self) -> Bool {
+  @furthest.size == @ranges.size and every j, later in @ranges {
+    every i in 0..=j {
+      @ranges[i].range.first <= later.range.first
+        and @ranges[i].range.last <= @furthest[j].range.last
+    }
+  }
+}
+
+spec fn Side.has_all_ranges(self, all: Formulas) -> Bool {
+  every account: Account, department: Department {
+    if gets_into(all, @root, account, department) {
+      any node in @ranges { node.range.has(account) }
+    }
+  }
+}
+
+// A walk that stops only where the pair doesn't get through has listed all of the pair's routes.
+proof fn routes_are_listed(
+  all: Formulas,
+  ids: [NodeId],
+  top: NodeId,
+  account: Account,
+  department: Department,
+) {
+  require if gets_into(all, top, account, department) { ids.has(top) }
+  require every id in ids {
+    every inner: NodeId {
+      if all.nodes.get(id) is some(node)
+          and node.is_fed_by(inner)
+          and is_on_route(all, top, inner, account, department) {
+        ids.has(inner)
+      }
+    }
+  }
+
+  claim every id: NodeId {
+    if is_on_route(all, top, id, account, department) { ids.has(id) }
+  }
+
+  decreases top
+
+  if gets_into(all, top, account, department) {
+    prove every inner: NodeId {
+      if all.nodes[top].is_fed_by(inner) {
+        every id: NodeId {
+          if is_on_route(all, inner, id, account, department) { ids.has(id) }
+        }
+      }
+    } by {
+      prove is_on_route(all, inner, inner, account, department)
+        == gets_into(all, inner, account, department)
+      routes_are_listed(all, ids, inner, account, department)
+    }
+  }
+}
+
+// The trail blames no node wrongly, and only gives up on accounts that nothing brings in.
+spec fn Trail.is_sound(self, all: Formulas, root: NodeId, region: Difference) -> Bool {
+  @accounts == region.span.accounts
+    and (every id in @on_routes { brings_in(all, root, id, region) })
+    and if @standing is :in_gap(..) {
+      every account: Account, department: Department {
+        not (@accounts.has(account) and gets_into(all, root, account, department))
+      }
+    }
+}
+
+// The trail has all of this department's routes.
+spec fn Trail.has_traced(self, all: Formulas, root: NodeId, department: Department) -> Bool {
+  every id: NodeId, account: Account {
+    if @accounts.has(account) and is_on_route(all, root, id, account, department) {
+      @on_routes.has(id)
+    }
+  }
+}
+
+spec fn lists(index: Map<Department, List<Size>>, department: Department, position: Size) -> Bool {
+  index.get(department) is some(positions) and positions.has(position)
+}
+
+spec fn is_index_of(index: Map<Department, List<Size>>, differences: [Difference]) -> Bool {
+  every department: Department, position: Size {
+    lists(index, department, position)
+      == (position < differences.size and differences[position].departments.has(department))
+  }
+}
+
+spec fn Inquiry.is_sound(self, all: Formulas) -> Bool {
+  @trails.size == @differences.size
+    and is_index_of(@by_department, @differences)
+    and every at, trails in @trails {
+      trails.0.is_sound(all, @left.root, @differences[at])
+        and trails.1.is_sound(all, @right.root, @differences[at])
+    }
+}
+
+spec fn Inquiry.is_about(self, all: Formulas, sides: Sides, differences: [Difference]) -> Bool {
+  @is_sound(all)
+    and @differences == differences
+    and @left.root == sides.left
+    and @right.root == sides.right
+}
+
+spec fn Inquiry.has_traced(self, all: Formulas, position: Size, department: Department) -> Bool {
+  @trails.get(position) is some(trails)
+    and trails.0.has_traced(all, @left.root, department)
+    and trails.1.has_traced(all, @right.root, department)
+}
+
+spec fn Inquiry.has_searched(self, all: Formulas, department: Department) -> Bool {
+  every at, difference in @differences {
+    if difference.departments.has(department) { @has_traced(all, at, department) }
+  }
+}
+
+spec fn are_alike(all: Formulas, one: Department, other: Department) -> Bool {
+  every node in all.nodes {
+    if node is :filtered(_, filter) { filter.listed.has(one) == filter.listed.has(other) }
+  }
+}
+
+proof fn alike_departments_agree(all: Formulas, one: Department, other: Department, top: NodeId) {
+  require are_alike(all, one, other)
+  claim every account: Account {
+    all.weight(top, account, one) == all.weight(top, account, other)
+  }
+
+  claim every account: Account {
+    gets_into(all, top, account, one) == gets_into(all, top, account, other)
+  }
+
+  claim every id: NodeId, account: Account {
+    is_on_route(all, top, id, account, one) == is_on_route(all, top, id, account, other)
+  }
+
+  decreases top
+
+  match all.nodes.get(top) {
+    none | some(:nothing | :accounts(_)) => {}
+    some(:subtotal(inner) | :filtered(inner, _)) => alike_departments_agree(all, one, other, inner)
+    some(:combined(_, left, right)) => {
+      alike_departments_agree(all, one, other, left)
+      alike_departments_agree(all, one, other, right)
+    }
+  }
+}
+
+proof fn alike_departments_are_searched(
+  inquiry: Inquiry,
+  all: Formulas,
+  sides: Sides,
+  differences: [Difference],
+  count: Size,
+  searched: [Department],
+) {
+  require inquiry.is_about(all, sides, differences), are_longest(differences, all, sides, count)
+  require every chosen in searched { chosen < count and inquiry.has_searched(all, chosen) }
+  require every difference in differences {
+    every department in difference.departments {
+      any chosen in searched { are_alike(all, department, chosen) }
+    }
+  }
+
+  claim every department: Department { inquiry.has_searched(all, department) }
+
+  prove every department: Department, chosen: Department {
+    if searched.has(chosen) and are_alike(all, department, chosen) {
+      inquiry.has_searched(all, department)
+    }
+  } by {
+    alike_departments_agree(all, department, chosen, sides.left)
+    alike_departments_agree(all, department, chosen, sides.right)
+    prove every difference in differences {
+      if difference.departments.has(department) { difference.departments.has(chosen) }
+    }
+  }
+}

@@ -1,6 +1,5 @@
-// Turns a statement file into formulas. It looks up every name, and orders the lines so that a
-// subtotal comes before whatever uses it.
-part proofs/statement
+// A statement file as formulas, and what can be asked of it: its differences and its regions.
+part building, proofs/statement
 
 import graph
 import scan
@@ -9,9 +8,6 @@ import ./coverage { Account, Span, max_account }
 import ./formulas { Department, Filter, Formulas, Node, NodeId }
 import ./meaning { Point, Weight }
 import ./syntax { Definition, Equation, File, Name, Operand, Term, spelled }
-
-const left_side = "the left side"
-const right_side = "the right side"
 
 pub data Line { name: Text, node: NodeId }
 
@@ -189,395 +185,4 @@ pub fn read(text: Str) -> Statement {
   }
 
   loaded
-}
-
-fn build(text: Str, file: File) -> Statement {
-  claim if succeeds { result.means(file) }
-
-  var builder = Builder {
-    text,
-    index: scan.LineIndex.new(text),
-    departments: Names.new(text, "department", file.departments),
-    lines: Names.new(text, "line", file.definitions.map(definition => definition.name)),
-  }
-
-  builder.add_lines(file.definitions)
-  checks = builder.add_checks(file.equations)
-  spec built = builder
-  loaded = Statement {
-    departments: builder.departments.positions.keys(),
-    lines: builder.lines.positions.map((name, at) => Line { name, node: builder.line_nodes[at] }),
-    checks,
-    formulas: builder.formulas,
-    origins: builder.origins,
-  }
-
-  prove every point: Point, department: Department {
-    if loaded.places(point, department) { built.places(point, department) }
-  }
-
-  prove every point: Point, department: Department {
-    if loaded.places(point, department) { built.agrees(point, department) == point.solves(file) }
-  }
-
-  prove every point: Point, department: Department {
-    if loaded.places(point, department) {
-      built.agrees(point, department) == loaded.agrees(point, department)
-    }
-  }
-
-  loaded
-}
-
-// Returns a formula's operand, if there's no more to the formula than that.
-fn lone_operand(terms: [Term]) -> Operand? {
-  [term] = terms else return none
-  if term.is_subtracted or not term.restrictions.is_empty() { return none }
-  term.operand
-}
-
-// The declared names of one kind, each with its position among them.
-type Names { text: Str, kind: Str, positions: Map<Text, Size> }
-
-// It has just these names, in this order.
-spec fn are_positions(positions: Map<Text, Size>, declared: [Name]) -> Bool {
-  positions.size == declared.size and every at, entry in positions.entry_list() {
-    entry.key == declared[at].text and entry.value == at
-  }
-}
-
-fn Names.new(text: Str, kind: Str, declared: [Name]) -> Names {
-  claim if succeeds { are_positions(result.positions, declared) }
-
-  var positions = Map<Text, Size>()
-  for position, name in declared {
-    invariant are_positions(positions, declared[..position])
-
-    if positions.has(name.text) {
-      fail mistake(text, name, "there's already a {kind} named {spelled(name.text)}")
-    }
-
-    positions[name.text] = position
-  }
-
-  Names { text, kind, positions }
-}
-
-fn Names.position(self, name: Name) -> Size {
-  @positions.get(name.text)
-    else fail mistake(@text, name, "there's no {@kind} named {spelled(name.text)}")
-}
-
-fn mistake(text: Str, name: Name, message: Str) -> scan.ParseError {
-  scan.new(text).error_at(name.offset, message)
-}
-
-type Builder {
-  text: Str,
-  index: scan.LineIndex,
-  departments: Names,
-  lines: Names,
-  line_nodes: Map<Size, NodeId> = Map(),  // by the position of the line
-  formulas: Formulas = Formulas.new(),
-  origins: List<Origin> = [],
-}
-  claim every _, id in @line_nodes { id < @formulas.nodes.size }
-
-spec fn Builder.places(self, point: Point, department: Department) -> Bool {
-  every name, position in @departments.positions {
-    (point.department == name) == (department == position)
-  }
-}
-
-// The point is in this department, and supposes the right weight for each line that's built so far.
-spec fn Builder.agrees(self, point: Point, department: Department) -> Bool {
-  @places(point, department) and every name, position in @lines.positions {
-    if @line_nodes.get(position) is some(id) {
-      point.line_weight(name) == @formulas.weight(id, point.account, department)
-    }
-  }
-}
-
-// Nodes have been added, and nothing else that gives them a meaning has changed.
-spec fn Builder.extends(self, earlier: Builder) -> Bool {
-  @formulas.extends(earlier.formulas)
-    and identical(@departments, earlier.departments)
-    and identical(@lines, earlier.lines)
-    and identical(@line_nodes, earlier.line_nodes)
-    and every point: Point, department: Department {
-      @agrees(point, department) == earlier.agrees(point, department)
-    }
-}
-
-fn Builder.add_lines(edit self, definitions: [Definition]) {
-  proved require are_positions(@lines.positions, definitions.map(definition => definition.name))
-  proved require @line_nodes.is_empty()
-  claim if succeeds {
-    every position in 0..definitions.size { @line_nodes.has(position) }
-  }
-
-  claim if succeeds {
-    every point: Point, department: Department {
-      if @places(point, department) {
-        @agrees(point, department)
-          == every definition in definitions { point.satisfies(definition) }
-      }
-    }
-  }
-
-  order = @subtotals_first(definitions)
-  for done, position in order {
-    invariant identical(@lines, old @lines) and identical(@departments, old @departments)
-    invariant every earlier in order[..done] { @line_nodes.has(earlier) }
-    invariant every point: Point, department: Department {
-      if @places(point, department) {
-        @agrees(point, department) == every at, definition in definitions {
-          if @line_nodes.has(at) { point.satisfies(definition) }
-        }
-      }
-    }
-
-    @add_line(definitions[position], position)
-  }
-}
-
-fn Builder.add_line(edit self, definition: Definition, position: Size) {
-  require not @line_nodes.has(position)
-  proved require @lines.positions.get(definition.name.text) == position
-  proved require every name, at in @lines.positions {
-    if at == position { name == definition.name.text }
-  }
-
-  claim identical(@lines, old @lines) and identical(@departments, old @departments)
-  claim if succeeds {
-    every at: Size {
-      @line_nodes.has(at) == (at == position or (old @line_nodes).has(at))
-    }
-  }
-
-  claim if succeeds {
-    every point: Point, department: Department {
-      @agrees(point, department)
-        == ((old self).agrees(point, department) and point.satisfies(definition))
-    }
-  }
-
-  id = @add_formula(definition.terms, Scope { owner: spelled(definition.name.text) })
-  spec before = self
-  @line_nodes[position] = id
-  prove every point: Point, department: Department {
-    @agrees(point, department)
-      == (before.agrees(point, department)
-        and point.line_weight(definition.name.text)
-          == @formulas.weight(id, point.account, department))
-  }
-}
-
-fn Builder.add_checks(edit self, equations: [Equation]) -> List<Check> {
-  claim if succeeds { @extends(old self) and result.size == equations.size }
-  claim if succeeds {
-    every point: Point, department: Department {
-      if @agrees(point, department) {
-        every at, check in result { check.means(equations[at], @formulas, point, department) }
-      }
-    }
-  }
-
-  var checks = List<Check>()
-  for equation in equations {
-    invariant @extends(old self)
-    invariant every check in checks {
-      check.sides.left < @formulas.nodes.size and check.sides.right < @formulas.nodes.size
-    }
-
-    invariant every point: Point, department: Department {
-      if @agrees(point, department) {
-        every at, check in checks { check.means(equations[at], @formulas, point, department) }
-      }
-    }
-
-    checks.push(Check {
-      line_number: @index.line_at(equation.offset),
-      sides: Sides {
-        left: @add_side(equation.left, left_side),
-        right: @add_side(equation.right, right_side),
-      },
-      left_label: lone_operand(equation.left)?.label() else left_side,
-      right_label: lone_operand(equation.right)?.label() else right_side,
-    })
-  }
-
-  checks
-}
-
-fn Builder.subtotals_first(self, definitions: [Definition]) -> List<u32> {
-  claim if succeeds {
-    every position in 0..definitions.size {
-      any listed in result { listed == position }
-    }
-  }
-
-  used = definitions.map(definition => @lines_used(definition.terms))
-  graph.Graph.of_lists(used).reverse_toposort() catch cycle {
-    first = definitions[cycle.nodes[0]].name
-    names = cycle.nodes.map(position => spelled(definitions[position].name.text))
-    fail mistake(@text, first, "{names[0]} depends on itself: {names.join(" > ")} > {names[0]}")
-  }
-}
-
-fn Builder.lines_used(self, terms: [Term]) -> List<Int> {
-  var used = List<Int>()
-  for term in terms {
-    used.append(@lines_in(term.operand))
-    for restriction in term.restrictions {
-      if restriction is :except(excluded) { used.append(@lines_in(excluded)) }
-    }
-  }
-
-  used
-}
-
-fn Builder.lines_in(self, operand: Operand) -> List<Int> {
-  match operand {
-    :accounts(_) => []
-    :line(name) => [@lines.position(name)]
-    :group(terms) => @lines_used(terms)
-  }
-}
-
-// What a term is written in: a line or a side of a check, and any parentheses that are subtracted.
-data Scope { owner: Text, is_subtracted: Bool = false }
-
-fn Builder.add(edit self, take node: Node, term: Term, take description: Text? = none) -> NodeId {
-  claim @extends(old self) and @formulas.nodes.get(result) == node
-
-  @origins.push(Origin { line_number: @index.line_at(term.offset), description })
-  @formulas.add(node)
-}
-
-// A side that only names a line is that line, so its explanation starts with the line's own terms.
-fn Builder.add_side(edit self, terms: [Term], owner: Str) -> NodeId {
-  claim if succeeds { @extends(old self) and result < @formulas.nodes.size }
-  claim if succeeds {
-    every point: Point, department: Department {
-      if @agrees(point, department) {
-        @formulas.weight(result, point.account, department) == point.formula_weight(terms)
-      }
-    }
-  }
-
-  if lone_operand(terms) is some(:line(name)) { return @line_node(name) }
-  @add_formula(terms, Scope { owner })
-}
-
-fn Builder.line_node(self, name: Name) -> NodeId { @line_nodes[@lines.position(name)] }
-
-fn Builder.add_formula(edit self, terms: [Term], scope: Scope) -> NodeId {
-  claim if succeeds { @extends(old self) and result < @formulas.nodes.size }
-  claim if succeeds {
-    every point: Point, department: Department {
-      if @agrees(point, department) {
-        @formulas.weight(result, point.account, department) == point.formula_weight(terms)
-      }
-    }
-  }
-
-  sum = @add_sum(terms, scope)
-  if not terms[0].is_subtracted { return sum }
-
-  zero = @add(:nothing, terms[0])
-  @add(:combined(:minus, zero, sum), terms[0])
-}
-
-// Adds up the terms, with their signs taken relative to the first one's. It sums each half, since
-// expanding a long formula a term at a time would take quadratic time.
-fn Builder.add_sum(edit self, terms: [Term], scope: Scope) -> NodeId {
-  require not terms.is_empty()
-  claim if succeeds { @extends(old self) and result < @formulas.nodes.size }
-  claim if succeeds {
-    every point: Point, department: Department {
-      if @agrees(point, department) {
-        @formulas.weight(result, point.account, department)
-          == if terms[0].is_subtracted {
-            -point.formula_weight(terms)
-          } else {
-            point.formula_weight(terms)
-          }
-      }
-    }
-  }
-
-  if terms is [only] { return @add_term(only, scope) }
-
-  half = terms.size / 2
-  left = @add_sum(terms[..half], scope)
-  right = @add_sum(terms[half..], scope)
-  has_same_sign = terms[0].is_subtracted == terms[half].is_subtracted
-  @add(:combined(if has_same_sign { :plus } else { :minus }, left, right), terms[half])
-}
-
-fn Builder.add_term(edit self, term: Term, scope: Scope) -> NodeId {
-  claim if succeeds { @extends(old self) and result < @formulas.nodes.size }
-  claim if succeeds {
-    every point: Point, department: Department {
-      if @agrees(point, department) {
-        @formulas.weight(result, point.account, department) == point.term_weight(term)
-      }
-    }
-  }
-
-  var id = @add_operand(term.operand, term, scope)
-  for at, restriction in term.restrictions {
-    invariant @extends(old self) and id < @formulas.nodes.size
-    invariant every point: Point, department: Department {
-      if @agrees(point, department) {
-        is_left_out = term.restrictions[..at].count(earlier => point.is_left_out_by(earlier)) > 0
-        @formulas.weight(id, point.account, department)
-          == if is_left_out { 0 } else { point.operand_weight(term.operand) }
-      }
-    }
-
-    node: Node = match restriction {
-      :only_in(names) => :filtered(id, Filter { listed: @listed(names) })
-      :not_in(names) => :filtered(id, Filter { listed: @listed(names), is_negated: true })
-      :except(excluded) => :combined(:without, id, @add_operand(excluded, term, scope))
-    }
-
-    id = @add(
-      node,
-      term,
-      "{scope.owner} takes {term.operand.label() else "(...)"} {restriction.label()}",
-    )
-  }
-
-  id
-}
-
-fn Builder.add_operand(edit self, operand: Operand, term: Term, scope: Scope) -> NodeId {
-  claim if succeeds { @extends(old self) and result < @formulas.nodes.size }
-  claim if succeeds {
-    every point: Point, department: Department {
-      if @agrees(point, department) {
-        @formulas.weight(result, point.account, department) == point.operand_weight(operand)
-      }
-    }
-  }
-
-  is_subtracted = term.is_subtracted != scope.is_subtracted
-  action = "{scope.owner} {if is_subtracted { "subtracts" } else { "adds" }}"
-  match operand {
-    :accounts(range) => @add(:accounts(range), term, "{action} {range}")
-    :line(name) => @add(:subtotal(@line_node(name)), term, "{action} {spelled(name.text)}")
-    :group(terms) => @add_formula(terms, Scope { ..scope, is_subtracted })
-  }
-}
-
-fn Builder.listed(self, names: [Name]) -> List<Department> {
-  claim if succeeds {
-    every point: Point, department: Department {
-      if @agrees(point, department) { result.has(department) == point.is_in(names) }
-    }
-  }
-
-  names.map(name => @departments.position(name))
 }

@@ -31,10 +31,6 @@ fn build(text: Str, file: File) -> Statement {
   }
 
   prove every point: Point, department: Department {
-    if loaded.places(point, department) { built.agrees(point, department) == point.solves(file) }
-  }
-
-  prove every point: Point, department: Department {
     if loaded.places(point, department) {
       built.agrees(point, department) == loaded.agrees(point, department)
     }
@@ -65,8 +61,6 @@ fn Names.new(text: Str, kind: Str, declared: [Name]) -> Names {
 
   var positions = Map<Text, Size>()
   for position, name in declared {
-    invariant are_positions(positions, declared[..position])
-
     if positions.has(name.text) {
       fail mistake(text, name, "there's already a {kind} named {spelled(name.text)}")
     }
@@ -141,7 +135,6 @@ fn Builder.add_lines(edit self, definitions: [Definition]) {
 
   order = @subtotals_first(definitions)
   for done, position in order {
-    invariant identical(@lines, old @lines) and identical(@departments, old @departments)
     invariant every earlier in order[..done] { @line_nodes.has(earlier) }
     invariant every point: Point, department: Department {
       if @places(point, department) {
@@ -177,14 +170,7 @@ fn Builder.add_line(edit self, definition: Definition, position: Size) {
   }
 
   id = @add_formula(definition.terms, Scope { owner: spelled(definition.name.text) })
-  spec before = self
   @line_nodes[position] = id
-  prove every point: Point, department: Department {
-    @agrees(point, department)
-      == (before.agrees(point, department)
-        and point.line_weight(definition.name.text)
-          == @formulas.weight(id, point.account, department))
-  }
 }
 
 fn Builder.add_checks(edit self, equations: [Equation]) -> List<Check> {
@@ -199,7 +185,6 @@ fn Builder.add_checks(edit self, equations: [Equation]) -> List<Check> {
 
   var checks = List<Check>()
   for equation in equations {
-    invariant @extends(old self)
     invariant every check in checks {
       check.sides.left < @formulas.nodes.size and check.sides.right < @formulas.nodes.size
     }

@@ -1,7 +1,7 @@
 // Finds where two formulas differ, over every account and department.
 part proofs/comparison
 
-import ./coverage { Account, Coverage, Span, max_account }
+import ./coverage { Account, Span, max_account }
 import ./formulas { Department, Formulas, NodeId }
 
 pub data Sides { left: NodeId, right: NodeId }
@@ -144,10 +144,6 @@ pub proof fn none_just_when_equal(
   claim differences.is_empty() == every department: Department, account: Account {
     if department < department_count { not differs_at(all, sides, account, department) }
   }
-
-  if differences.first() is some(found) {
-    prove differs_at(all, sides, found.span.accounts.first, found.departments[0])
-  }
 }
 
 // Returns the differences between each pair of sides, in order of their accounts. It works on a
@@ -170,14 +166,6 @@ pub fn compare(all: Formulas, pairs: [Sides], department_count: Size) -> List<Li
       }
 
       spans = coverage.mismatches(expanded[sides.left], expanded[sides.right])
-      proof mismatches_are_runs(
-        all,
-        sides,
-        department,
-        expanded[sides.left],
-        expanded[sides.right],
-        spans,
-      )
       spec before = found[at]
       found[at].record(spans, department)
       proof recording_stays_exact(before, found[at], spans, all, sides, department)

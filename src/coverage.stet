@@ -104,7 +104,6 @@ pub fn Coverage.counted_within(self, range: Range) -> List<Range> {
   var parts = List<Range>(), first = Int(range.first)
   var stretch = Size(@steps.partition_point(step => step.from <= range.first))
   while first <= range.last {
-    invariant range.first <= first <= range.last + 1
     invariant first > range.last
       or (stretch <= @steps.size
         and first < @stretch_end(stretch)
@@ -114,7 +113,6 @@ pub fn Coverage.counted_within(self, range: Range) -> List<Range> {
         == (range.first <= account < first and @weight(account) != 0)
     }
 
-    proof stretch_is_level(@steps, stretch)
     end = min(@stretch_end(stretch), range.last + 1)
     if @stretch_weight(stretch) != 0 { parts.push(Range { first, last: end - 1 }) }
     first = end
@@ -140,11 +138,6 @@ proof fn weight_changes_at_step(covered: Coverage, step: Size) {
   claim if covered.steps.get(step) is some(found) {
     covered.weight(found.from - 1) != covered.weight(found.from) or found.from == 0
   }
-
-  if step < covered.steps.size {
-    stretch_is_level(covered.steps, step)
-    stretch_is_level(covered.steps, step + 1)
-  }
 }
 
 // Cuts all the account numbers into spans, just where either weight changes.
@@ -161,7 +154,6 @@ fn align(left: Coverage, right: Coverage) -> List<Span> {
   spans.reserve(left.steps.size + right.steps.size + 1)
   while first <= max_account {
     invariant first == end_of(spans, spans.size)
-    invariant is_border(left, right, first)
     invariant on_left == 0 or left.steps[on_left - 1].from <= first
     invariant on_right == 0 or right.steps[on_right - 1].from <= first
 
@@ -238,8 +230,6 @@ pub fn combine(operator: Operator, left: Coverage, right: Coverage) -> Coverage?
         }
     }
 
-    prove left.weight(span.accounts.first) == span.left
-      and right.weight(span.accounts.first) == span.right
     weight = try operator.apply(span.left, span.right)
     if weight != previous { steps.push(Step { from: span.accounts.first, weight }) }
     previous = weight

@@ -127,10 +127,6 @@ fn one_of_each_kind(all: Formulas, departments: Set<Department>) -> List<Departm
         and every at, filter in filters { results[at] == filter.keeps(chosen) }
     }
 
-    invariant every done in departments {
-      _rest.has(done) or any _, chosen in by_results { are_alike(all, done, chosen) }
-    }
-
     chosen = by_results.get_or_insert(filters.map(filter => filter.keeps(department)), department)
     prove are_alike(all, department, chosen)
   }
@@ -393,6 +389,7 @@ fn Trail.find_sources(edit self, reach: Reach, side: Side) {
   root = Branch { id: side.root, accounts: @accounts }
   var walk = Walk { pending: [root] }
   while not walk.pending.is_empty() {
+    // Each node that's found is on a route, and each one on a route is found or still to come.
     invariant walk.is_sound(reach, root, old @on_routes, @on_routes)
     invariant walk.is_complete(reach, root, @on_routes)
 
@@ -453,16 +450,7 @@ fn Walk.push_contributors(edit self, node: Node, accounts: Range) {
       == ((old @pending).has(next) or (node.is_fed_by(next.id) and next.accounts == accounts))
   }
 
-  contributors = node.contributors()
-  for at, id in contributors {
-    invariant every next: Branch {
-      @pending.has(next)
-        == ((old @pending).has(next)
-          or (contributors[..at].has(next.id) and next.accounts == accounts))
-    }
-
-    @pending.push(Branch { id, accounts })
-  }
+  for id in node.contributors() { @pending.push(Branch { id, accounts }) }
 }
 
 fn Trail.find_barriers(edit self, reach: Reach, side: Side) {

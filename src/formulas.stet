@@ -61,15 +61,7 @@ pub fn Formulas.add(edit self, take node: Node) -> NodeId {
   claim result == (old @nodes).size and @nodes == old @nodes + [node]
   claim @extends(old self)
 
-  spec before = self
   @nodes.push(node)
-  prove every id in 0..before.nodes.size {
-    every account: Account, department: Department {
-      @weight(id, account, department) == before.weight(id, account, department)
-    }
-  } by {
-    later_nodes_change_nothing(before, self, id, account, department)
-  }
 
   @nodes.size - 1
 }
@@ -98,28 +90,6 @@ pub spec fn Formulas.extends(self, earlier: Formulas) -> Bool {
   earlier.nodes.size <= @nodes.size and every id: NodeId, account: Account, department: Department {
     if id < earlier.nodes.size {
       @weight(id, account, department) == earlier.weight(id, account, department)
-    }
-  }
-}
-
-proof fn later_nodes_change_nothing(
-  earlier: Formulas,
-  later: Formulas,
-  id: NodeId,
-  account: Account,
-  department: Department,
-) {
-  require earlier.nodes.is_prefix_of(later.nodes), id < earlier.nodes.size
-  claim later.weight(id, account, department) == earlier.weight(id, account, department)
-  decreases id
-
-  match earlier.nodes[id] {
-    :nothing | :accounts(_) => {}
-    :subtotal(inner) | :filtered(inner, _) =>
-      later_nodes_change_nothing(earlier, later, inner, account, department)
-    :combined(_, left, right) => {
-      later_nodes_change_nothing(earlier, later, left, account, department)
-      later_nodes_change_nothing(earlier, later, right, account, department)
     }
   }
 }

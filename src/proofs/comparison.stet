@@ -10,26 +10,6 @@ spec fn are_runs(spans: [Span], all: Formulas, sides: Sides, department: Departm
   }
 }
 
-proof fn mismatches_are_runs(
-  all: Formulas,
-  sides: Sides,
-  department: Department,
-  left: Coverage,
-  right: Coverage,
-  spans: [Span],
-) {
-  require every account: Account {
-    left.weight(account) == all.weight(sides.left, account, department)
-  }
-
-  require every account: Account {
-    right.weight(account) == all.weight(sides.right, account, department)
-  }
-
-  require coverage.are_mismatches(spans, left, right)
-  claim are_runs(spans, all, sides, department)
-}
-
 proof fn recording_stays_exact(
   before: Mismatches,
   after: Mismatches,
@@ -73,6 +53,7 @@ proof fn exact_mismatches_are_right(
   claim are_longest(differences, all, sides, count)
   claim are_disjoint(differences)
 
+  // Regions have different spans, so this is what keeps them from sharing a pair.
   prove every a: Span, b: Span, account: Account, department: Department {
     if is_run(all, sides, a, department)
         and is_run(all, sides, b, department)
@@ -86,8 +67,6 @@ proof fn exact_mismatches_are_right(
 
   prove every span: Span, department: Department {
     if department < count and is_run(all, sides, span, department) { found.lists(span, department) }
-  } by {
-    prove differs_at(all, sides, span.accounts.first, department)
   }
 }
 

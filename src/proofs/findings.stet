@@ -104,14 +104,6 @@ proof fn step_stays_sound(
   require before.is_sound(reach, root, known, found_before)
   require after.is_step_from(before, reach, found_before, found)
   claim after.is_sound(reach, root, known, found)
-
-  branch = before.pending[before.pending.size - 1]
-  prove reach.is_below(branch, root)
-  prove every account: Account {
-    if reach.carries(branch, account) { reach.leads(branch, branch.id, account) }
-  }
-
-  prove every next in after.pending { before.pending.has(next) or reach.is_below(next, branch) }
 }
 
 proof fn step_stays_complete(
@@ -220,8 +212,6 @@ proof fn routes_are_listed(
         }
       }
     } by {
-      prove is_on_route(all, inner, inner, account, department)
-        == gets_into(all, inner, account, department)
       routes_are_listed(all, ids, inner, account, department)
     }
   }

@@ -14,9 +14,6 @@ proof fn differences_from_zero_are_regions(
   claim loaded.are_regions_of(line, regions)
 
   sides = Sides { left: line.node, right: zero }
-  prove every account: Account, department: Department {
-    all.weight(zero, account, department) == 0
-  }
 
   prove every region in regions { region.span.right == 0 } by {
     prove comparison.has_weights(
@@ -26,12 +23,6 @@ proof fn differences_from_zero_are_regions(
       region.span.accounts.first,
       region.departments[0],
     )
-  }
-
-  prove every span: Span, department: Department {
-    if span.right == 0 {
-      comparison.is_run(all, sides, span, department) == loaded.is_run(line, span, department)
-    }
   }
 }
 

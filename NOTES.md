@@ -29,10 +29,17 @@
   otherwise *double counting*. Neither side is taken to be the right one.
 - A region is a longest run of accounts with the same weights, in all the departments that have that
   very run. No pair is in two regions. They're listed in order of their accounts.
-- A term is listed if it brings in any part of a region, even if another term cancels it.
-- The nearest ranges are shown only if no range of that side has any of the region's accounts.
+- A region's departments are listed in the order they were declared, or as "every department but"
+  the others if it has more than three times as many as it lacks.
+- A term is listed if it brings in any part of a region, even if another term cancels it. It's
+  listed once, with each subtotal before its own terms. A side that only names a line starts at that
+  line's terms.
+- The nearest ranges are shown only if no range of that side has any of the region's accounts. Of
+  two below that end together the wider is shown, and any other tie goes to the one that's reached
+  first.
 - Files are UTF-8, with or without a byte-order mark, and their lines end in LF or CR LF. A lone CR,
-  a vertical tab, U+0085, U+2028 and U+2029 are refused even in a comment, where they could hide a check.
+  a vertical tab, U+0085, U+2028 and U+2029 are refused even in a comment, where they could hide a
+  check.
 - Parentheses nest up to 999 deep, and subtotals to any depth. If any line or partial sum has a
   weight that doesn't fit in 64 bits, the file is refused.
 - A chart's separator is guessed, its other columns are ignored, and it can't list an account twice.

@@ -46,7 +46,8 @@ filter both. `A except B in Sales` needs parentheses, and `4000-4999` is refused
 be read in two ways. Line breaks don't matter, and `#` starts a comment.
 
 To show that a total counts every account once, check it against the whole range, as above. Only
-declared departments are checked, so to allow for future ones, declare one more, such as `"Any new"`.
+declared departments are checked, so to allow for future ones, declare one more, such as `"Any
+new"`.
 
 ## A report
 
@@ -74,20 +75,40 @@ Two of the example's three differences:
 
 ## What's proved, and what's only tested
 
-Proved, for the formulas as they were read from the file, whenever the comparison gives an answer:
-- It finds no difference just when both sides have the same weight for every account and department.
-- Every pair that differs is in a region that it finds. Every pair in such a region does differ, and
-  has the weights given for it.
-- Those weights follow a short definition, `Formulas.weight` in src/formulas.stet. By it, twice less
-  once is once, an exclusion leaves 0 and changes nothing else, and `in` and `not in` add up to the
-  whole.
+The proofs start at the terms and names that the parser returns, and stop at the exit code and at
+the results that are handed to the report. They hold whenever the command gives an answer.
+
+Proved:
+- **The verdict.** `check` gives a verdict of 0 just when the file has checks and all of them hold,
+  and otherwise of 1. A failure never exits with either. A check holds if its sides, as they're
+  written, have the same weight for every account and declared department.
+- **The weights** follow a short definition, in src/meaning.stet, for any signs, parentheses,
+  filters and exclusions and any order of lines. A subtotal stands for the line with that name.
+  Twice less once is once, an exclusion leaves 0 and changes nothing else, and `in` and `not in` add
+  up to the whole.
+- **The differences.** Every pair that differs is in exactly one region. Every pair in a region does
+  differ, and has the weights given for it.
+- **What `expand` finds.** Every pair that a line counts is in exactly one region, with its weight,
+  and no other pair is in any.
+- **The regions** of both are longest runs of accounts, in all the departments that have that very
+  run, and come in order of their accounts.
+- **The terms that brought a difference in.** For each side, they're just the ranges and subtotals
+  by which some pair of the region gets in, as src/routes.stet defines that. Any weight but 0 has
+  such a range. The line number and the words that each is shown with are only tested.
 
 Only tested:
-- Reading a file into formulas, the regions that `expand` shows, and which terms brought an account
-  in or kept it out. These are compared with a plain model on 300 random statements.
-- Refusing mistakes, the nearest ranges, reading the chart, the report's text and the exit codes.
-- That the comparison does give an answer. Each sum is checked at run time, and a weight that
-  overflows is refused.
+- Parsing, and all that's printed: the verdicts, regions, weights and departments, each term's
+  place, words and order, the filters and exclusions that kept an account out, and the nearest
+  ranges. On 300 random statements, the whole output and exit code of both commands are compared
+  with a plain model's (src/model.tests, src/model_report.tests), apart from the order of the `kept
+  out` rows.
+- That a mistake is refused with its place, by examples and by putting mistakes among the terms of
+  random statements.
+- Reading the chart, choosing lines by name for `expand`, and which failures exit with 2 and with 3.
+- That a valid file does get an answer, with no panic.
+
+Checked at run time: each sum, so that a weight that overflows is refused, and that each line is
+built once and after the lines that it uses.
 
 ## Size
 

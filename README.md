@@ -46,8 +46,7 @@ filter both. `A except B in Sales` needs parentheses, and `4000-4999` is refused
 be read in two ways. Line breaks don't matter, and `#` starts a comment.
 
 To show that a total counts every account once, check it against the whole range, as above. Only
-declared departments are checked, so to allow for future ones, declare one more, such as `"Any
-new"`.
+declared departments are checked, so to allow for future ones, declare one more, such as `"Any new"`.
 
 ## A report
 
@@ -79,9 +78,9 @@ The proofs start at the terms and names that the parser returns, and stop at the
 the results that are handed to the report. They hold whenever the command gives an answer.
 
 Proved:
-- **The verdict.** `check` gives a verdict of 0 just when the file has checks and all of them hold,
-  and otherwise of 1. A failure never exits with either. A check holds if its sides, as they're
-  written, have the same weight for every account and declared department.
+- **The verdict.** Once its arguments are read, `check` exits with 0 only if the file has checks and
+  all of them hold, and with 1 only if one doesn't. Any other code is a failure. A check holds if its
+  sides, as they're written, have the same weight for every account and declared department.
 - **The weights** follow a short definition, in src/meaning.stet, for any signs, parentheses,
   filters and exclusions and any order of lines. A subtotal stands for the line with that name.
   Twice less once is once, an exclusion leaves 0 and changes nothing else, and `in` and `not in` add
@@ -100,11 +99,12 @@ Only tested:
 - Parsing, and all that's printed: the verdicts, regions, weights and departments, each term's
   place, words and order, the filters and exclusions that kept an account out, and the nearest
   ranges. On 300 random statements, the whole output and exit code of both commands are compared
-  with a plain model's (src/model.tests, src/model_report.tests), apart from the order of the `kept
-  out` rows.
+  with a plain model's (src/model.tests, src/model_report.tests), apart from the order of the
+  `kept out` rows.
 - That a mistake is refused with its place, by examples and by putting mistakes among the terms of
   random statements.
-- Reading the chart, choosing lines by name for `expand`, and which failures exit with 2 and with 3.
+- Reading the arguments and the chart, choosing lines by name for `expand`, and which failures exit
+  with 2 and which with 3.
 - That a valid file does get an answer, with no panic.
 
 Checked at run time: each sum, so that a weight that overflows is refused, and that each line is

@@ -42,6 +42,16 @@ test "a check can't hide in a comment, after what only looks like a line break" 
     == "1:19: a line has to end with LF or CR LF"
 }
 
+test "a comment can't be made to look like a check" {
+  disguised = each(
+    "# next page\u{C}check 1 = 2",  // A form feed starts a new line or page.
+    "#\u{8}check 1 = 2",            // A backspace hides the #.
+    "#\u{1B}Echeck 1 = 2",          // This escape moves a terminal to the next line.
+    "#\u{202E}2 = 1 kcehc",         // This is shown from right to left.
+  )
+  expect refusal("check 1 = 1\n{disguised}").starts_with("2:")
+}
+
 test "a mistake is reported with its place" {
   expect refusal("line A = 9..1") == "1:10: this range ends before it starts"
   expect refusal("line A = 1..") == "1:13: {expected_account}"

@@ -49,6 +49,11 @@ pub data File {
 const keywords: List<Text> = ["departments", "line", "check", "in", "not", "except"]
 
 pub fn parse(text: Str) -> File {
+  // Nothing in an accepted file can hide or move the text that its reader sees.
+  claim if succeeds {
+    every char in text.char_list() { char is '\t' | '\n' | '\r' or not char.is_unsafe_to_print() }
+  }
+
   var input = scan.new(text, scan.Comments { line: "#" }), file = File {}
 
   // An editor may show these as line breaks, but a comment would go on and hide what follows.

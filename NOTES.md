@@ -37,9 +37,9 @@
 - The nearest ranges are shown only if no range of that side has any of the region's accounts. Of
   two below that end together the wider is shown, and any other tie goes to the one that's reached
   first.
-- Files are UTF-8, with or without a byte-order mark, and their lines end in LF or CR LF. A lone CR,
-  a vertical tab, U+0085, U+2028 and U+2029 are refused even in a comment, where they could hide a
-  check.
+- Files are UTF-8, with or without a byte-order mark, and their lines end in LF or CR LF. In a
+  statement, any other line break, control character (but a tab) or direction mark is refused, even
+  in a comment, where it could hide a check. That includes a form feed.
 - Parentheses nest up to 999 deep, and subtotals to any depth. If any line or partial sum has a
   weight that doesn't fit in 64 bits, the file is refused.
 - A chart's separator is guessed, its other columns are ignored, and it can't list an account twice.

@@ -54,16 +54,9 @@ pub fn parse(text: Str) -> File {
     every char in text.char_list() { char is '\t' | '\n' | '\r' or not char.is_unsafe_to_print() }
   }
 
+  refuse_hidden_text(text)
+
   var input = scan.new(text, scan.Comments { line: "#" }), file = File {}
-
-  // An editor may show these as line breaks, but a comment would go on and hide what follows.
-  for (at, char) in unicode.char_indices(text) {
-    is_lone_cr = char == '\r' and text.get(at + 1) != '\n'
-    if is_lone_cr or char is '\u{B}' | '\u{85}' | '\u{2028}' | '\u{2029}' {
-      fail input.error_at(at, "a line has to end with LF or CR LF")
-    }
-  }
-
   while input.skip_to_token() is not none {
     parse_declaration(edit input, edit file) catch TooDeep(_) {
       fail input.error("the parentheses are nested too deeply")
@@ -71,6 +64,24 @@ pub fn parse(text: Str) -> File {
   }
 
   file
+}
+
+// These characters could make part of a comment look like a line of its own, or hide its `#`.
+fn refuse_hidden_text(text: Str) {
+  var at: Size = 0
+  for char in text.char_list() {
+    is_lone_cr = char == '\r' and text.get(at + 1) != '\n'
+    if is_lone_cr or char is '\u{B}' | '\u{C}' | '\u{85}' | '\u{2028}' | '\u{2029}' {
+      fail scan.new(text).error_at(at, "a line has to end with LF or CR LF")
+    }
+
+    if char.is_unsafe_to_print() and char is not '\t' | '\n' | '\r' {
+      code = Int(char).hex(4).upper_ascii()
+      fail scan.new(text).error_at(at, "remove the invisible character U+{code}")
+    }
+
+    at += char.utf8_size()
+  }
 }
 
 // Returns a name as it has to be written in a file.

@@ -52,6 +52,11 @@ test "a comment can't be made to look like a check" {
   expect refusal("check 1 = 1\n{disguised}").starts_with("2:")
 }
 
+test "a comment may hold tabs and any language, and a character that's refused is named" {
+  expect refusal("check 1 = 1\t#\tcafé\u{A0}€ 売上 הכנסות هزینه\u{200C}ها\r\n") == "accepted"
+  expect refusal("check 1 = 1\n# é\u{202E}") == "2:4: remove the invisible character U+202E"
+}
+
 test "a mistake is reported with its place" {
   expect refusal("line A = 9..1") == "1:10: this range ends before it starts"
   expect refusal("line A = 1..") == "1:13: {expected_account}"

@@ -25,6 +25,19 @@ test "a subtotal that's used twice shows both uses, with the signs that they hav
     == ["Net subtracts Costs", "Costs adds Rent", "Rent adds 5", "Net subtracts Rent"]
 }
 
+test "a filter or an exclusion is shown at its own line, and not where its term starts" {
+  loaded = statement.read("""
+    departments A, B
+    line Total = (1..4
+      + 5..9) in A
+      except (5 in A)
+      except (7 + 8)
+    check Total = 1..9
+    """)
+  expect first_findings(loaded).map(finding => line_numbers(loaded, finding.left.barriers))
+    == [[3], [4], [5]]
+}
+
 test "2^60 routes are explained by naming each term once" {
   var text = "check L60 = 1  line L0 = 1\n"
   for level in 1..=60 { text.add("line L{level} = L{level - 1} + L{level - 1}\n") }

@@ -26,6 +26,7 @@ pub data Term {
   operand: Operand,
   restrictions: List<Restriction>,
   line_number: Int = 0,  // each term starts a line of the text
+  restriction_line_numbers: List<Int> = [],
 }
 
 pub data Check { left: List<Term>, right: List<Term>, line_number: Int = 0 }
@@ -62,7 +63,7 @@ type Maker {
   lines: List<List<Term>> = [],
 }
 
-// Two formulas that are drawn separately are hardly ever equal, so some sides are rearranged.
+// Two formulas that are drawn separately are hardly ever equal, so some sides are rearranged
 // copies.
 fn Maker.check(edit self) -> Check {
   left = @side()
@@ -149,11 +150,14 @@ fn write_formula(edit text: Text, edit terms: List<Term>) {
     term.line_number = text.count("\n") + 1
     write_operand(edit text, edit term.operand)
     for edit restriction in term.restrictions {
+      // The size of the text stands in for a random choice of layout.
+      if text.size % 2 == 0 { text.add("\n") }
+      term.restriction_line_numbers.push(text.count("\n") + 1)
       match edit restriction {
         :only_in(listed) => text.add(" in {department_names(listed)}")
         :not_in(listed) => text.add(" not in {department_names(listed)}")
         :except(excluded) => {
-          text.add(" except ")
+          text.add(if text.size % 3 == 0 { " except\n" } else { " except " })
           write_operand(edit text, edit excluded)
         }
       }
@@ -233,8 +237,8 @@ pub fn Sample.sources(self, terms: [Term], pair: Pair) -> List<Int> {
   found
 }
 
-// A term, and the position of one of its restrictions.
-pub data Barrier { line_number: Int, restriction: Int }
+// A term, and the position and the line of one of its restrictions.
+pub data Barrier { term_line_number: Int, restriction: Int, line_number: Int }
 
 // The restrictions, at any depth, that this pair gets to and is then left out by.
 pub fn Sample.barriers(self, terms: [Term], pair: Pair) -> List<Barrier> {
@@ -243,7 +247,8 @@ pub fn Sample.barriers(self, terms: [Term], pair: Pair) -> List<Barrier> {
     inner = @terms_in(term.operand)
     if @first_refusal(term, pair) is some(restriction)
         and (has_account(term.operand, pair) or not @sources(inner, pair).is_empty()) {
-      found.push(Barrier { line_number: term.line_number, restriction })
+      line_number = term.restriction_line_numbers[restriction]
+      found.push(Barrier { term_line_number: term.line_number, restriction, line_number })
     }
 
     found.append(@barriers(inner, pair))

@@ -109,14 +109,14 @@ fn Mention.row(self, role: Str) -> Text {
   "      in:{@term.line_number}: {role}{@owner} {verb} {@term.operand.label()}"
 }
 
-fn Mention.barrier_row(self, restriction: Int) -> Text {
-  how = match @term.restrictions[restriction] {
+fn Mention.barrier_row(self, barrier: Barrier) -> Text {
+  how = match @term.restrictions[barrier.restriction] {
     :only_in(listed) => "only in {department_names(listed)}"
     :not_in(listed) => "not in {department_names(listed)}"
     :except(excluded) => "except {excluded.label()}"
   }
 
-  "      in:{@term.line_number}: kept out: {@owner} takes {@term.operand.label()} {how}"
+  "      in:{barrier.line_number}: kept out: {@owner} takes {@term.operand.label()} {how}"
 }
 
 type Side { label: Text, owner: Text, terms: List<Term> }
@@ -150,9 +150,9 @@ fn Side.rows(self, sample: Sample, region: Region, weight: Int) -> List<Text> {
 
   mentions = @mentions(sample, _ => true)
   for barrier in Set.of(pairs.flat_map(pair => sample.barriers(@terms, pair))) {
-    mention = mentions.first_where(each_one => each_one.term.line_number == barrier.line_number)
+    mention = mentions.first_where(other => other.term.line_number == barrier.term_line_number)
       else panic("a barrier is one of the side's terms")
-    rows.push(mention.barrier_row(barrier.restriction))
+    rows.push(mention.barrier_row(barrier))
   }
 
   with_barriers_sorted(rows) + nearest_rows(mentions, run)

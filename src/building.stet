@@ -229,7 +229,7 @@ fn Builder.lines_used(self, terms: [Term]) -> List<Int> {
   for term in terms {
     used.append(@lines_in(term.operand))
     for restriction in term.restrictions {
-      if restriction is :except(excluded) { used.append(@lines_in(excluded)) }
+      if restriction.condition is :except(excluded) { used.append(@lines_in(excluded)) }
     }
   }
 
@@ -247,10 +247,10 @@ fn Builder.lines_in(self, operand: Operand) -> List<Int> {
 // What a term is written in: a line or a side of a check, and any parentheses that are subtracted.
 data Scope { owner: Text, is_subtracted: Bool = false }
 
-fn Builder.add(edit self, take node: Node, term: Term, take description: Text? = none) -> NodeId {
+fn Builder.add(edit self, take node: Node, offset: Size, take description: Text? = none) -> NodeId {
   claim @extends(old self) and @formulas.nodes.get(result) == node
 
-  @origins.push(Origin { line_number: @index.line_at(term.offset), description })
+  @origins.push(Origin { line_number: @index.line_at(offset), description })
   @formulas.add(node)
 }
 
@@ -284,8 +284,8 @@ fn Builder.add_formula(edit self, terms: [Term], scope: Scope) -> NodeId {
   sum = @add_sum(terms, scope)
   if not terms[0].is_subtracted { return sum }
 
-  zero = @add(:nothing, terms[0])
-  @add(:combined(:minus, zero, sum), terms[0])
+  zero = @add(:nothing, terms[0].offset)
+  @add(:combined(:minus, zero, sum), terms[0].offset)
 }
 
 // Adds up the terms, with their signs taken relative to the first one's. It sums each half, since
@@ -312,7 +312,7 @@ fn Builder.add_sum(edit self, terms: [Term], scope: Scope) -> NodeId {
   left = @add_sum(terms[..half], scope)
   right = @add_sum(terms[half..], scope)
   has_same_sign = terms[0].is_subtracted == terms[half].is_subtracted
-  @add(:combined(if has_same_sign { :plus } else { :minus }, left, right), terms[half])
+  @add(:combined(if has_same_sign { :plus } else { :minus }, left, right), terms[half].offset)
 }
 
 fn Builder.add_term(edit self, term: Term, scope: Scope) -> NodeId {
@@ -336,7 +336,7 @@ fn Builder.add_term(edit self, term: Term, scope: Scope) -> NodeId {
       }
     }
 
-    node: Node = match restriction {
+    node: Node = match restriction.condition {
       :only_in(names) => :filtered(id, Filter { listed: @listed(names) })
       :not_in(names) => :filtered(id, Filter { listed: @listed(names), is_negated: true })
       :except(excluded) => :combined(:without, id, @add_operand(excluded, term, scope))
@@ -344,8 +344,8 @@ fn Builder.add_term(edit self, term: Term, scope: Scope) -> NodeId {
 
     id = @add(
       node,
-      term,
-      "{scope.owner} takes {term.operand.label() else "(...)"} {restriction.label()}",
+      restriction.offset,
+      "{scope.owner} takes {term.operand.label() else "(...)"} {restriction.condition.label()}",
     )
   }
 
@@ -365,8 +365,8 @@ fn Builder.add_operand(edit self, operand: Operand, term: Term, scope: Scope) ->
   is_subtracted = term.is_subtracted != scope.is_subtracted
   action = "{scope.owner} {if is_subtracted { "subtracts" } else { "adds" }}"
   match operand {
-    :accounts(range) => @add(:accounts(range), term, "{action} {range}")
-    :line(name) => @add(:subtotal(@line_node(name)), term, "{action} {spelled(name.text)}")
+    :accounts(range) => @add(:accounts(range), term.offset, "{action} {range}")
+    :line(name) => @add(:subtotal(@line_node(name)), term.offset, "{action} {spelled(name.text)}")
     :group(terms) => @add_formula(terms, Scope { ..scope, is_subtracted })
   }
 }

@@ -33,7 +33,7 @@ pub spec fn Point.operand_weight(self, operand: Operand) -> Int {
 }
 
 pub spec fn Point.is_left_out_by(self, restriction: Restriction) -> Bool {
-  match restriction {
+  match restriction.condition {
     :only_in(names) => not @is_in(names)
     :not_in(names) => @is_in(names)
     :except(excluded) => @operand_weight(excluded) != 0

@@ -17,9 +17,12 @@ pub fn Operand.label(self) -> Text? {
   }
 }
 
-pub type Restriction = only_in(List<Name>) | not_in(List<Name>) | except(Operand)
+// A filter or an exclusion.
+pub data Restriction { offset: Size, condition: Condition }
 
-pub fn Restriction.label(self) -> Text {
+pub type Condition = only_in(List<Name>) | not_in(List<Name>) | except(Operand)
+
+pub fn Condition.label(self) -> Text {
   match self {
     :only_in(names) => "only in {listed(names)}"
     :not_in(names) => "not in {listed(names)}"
@@ -133,14 +136,19 @@ fn parse_formula(edit input: Scanner) -> List<Term> {
 
 fn parse_restrictions(edit input: Scanner) -> List<Restriction> {
   var restrictions = List<Restriction>()
+  var offset = token_offset(edit input)
   if eat_keyword(edit input, "in") {
-    restrictions.push(:only_in(parse_departments(edit input)))
+    restrictions.push(Restriction { offset, condition: :only_in(parse_departments(edit input)) })
   } else if eat_keyword(edit input, "not") {
     if not eat_keyword(edit input, "in") { fail input.error("expected `in`") }
-    restrictions.push(:not_in(parse_departments(edit input)))
+    restrictions.push(Restriction { offset, condition: :not_in(parse_departments(edit input)) })
   }
 
-  while eat_keyword(edit input, "except") { restrictions.push(:except(parse_operand(edit input))) }
+  loop {
+    offset = token_offset(edit input)
+    if not eat_keyword(edit input, "except") { break }
+    restrictions.push(Restriction { offset, condition: :except(parse_operand(edit input)) })
+  }
 
   // Readers of `A except B in Sales` disagree about what the filter applies to.
   if next_word(input) is "in" | "not" {

@@ -13,9 +13,9 @@ test "a formula may run over several lines, with comments" {
   expect terms.map(term => term.is_subtracted) == [false, true]
   expect terms[0].operand == :accounts(Range { first: 10, last: 19 })
   expect terms[1].operand is :line(name) and name.text == "Rückgaben"
-  expect terms[1].restrictions[0] is :only_in(names)
+  expect terms[1].restrictions[0].condition is :only_in(names)
     and names.map(each_name => each_name.text) == ["Sales", "200"]
-  expect terms[1].restrictions[1] == :except(:accounts(Range { first: 15, last: 15 }))
+  expect terms[1].restrictions[1].condition == :except(:accounts(Range { first: 15, last: 15 }))
 }
 
 test "a name may begin with a keyword or a digit" {

@@ -10,6 +10,15 @@ test "a spreadsheet's export is read in any order of rows and columns" {
   expect chart.within(Range { first: 11, last: 19 }).is_empty()
 }
 
+test "other columns may share a heading, or have separators in theirs" {
+  expect refusal(
+    each(
+      "account,name,Note,note\n10,Cash,,\n",
+      "account;name;Type, class, group, owner\n10;Cash, petty;A\n",
+    )
+  ) == "accepted"
+}
+
 test "a mistake is reported with its line" {
   expect refusal("") == "1: expected the columns `account` and `name`"
   expect refusal("10,Cash\n") == "1: expected the columns `account` and `name`"

@@ -1,3 +1,5 @@
+import random
+
 fn refusal(text: Str) -> Text {
   _ = read(text) catch e { return "{e.line_number}: {e.message}" }
   "accepted"
@@ -19,10 +21,34 @@ test "other columns may share a heading, or have separators in theirs" {
   ) == "accepted"
 }
 
+const other_cells: List<Text> = [
+  "", " ", "Note", "note", "7", "a,b,c,d,e,f", "a;b;c;d;e;f", "a|b|c|d|e|f", "\"a\"\nb",
+]
+
+test "a chart's entries don't depend on its separator or on its other columns" (seed: u64) {
+  var rng = random.new(seed)
+  var columns: List<List<Text>> = [["account", "20", "10"], ["name", "Fees; other", "Cash, petty"]]
+  for _ in 0..rng.below(4) {
+    columns.push(List.filled_by(3, _ => other_cells[rng.below(other_cells.size)]))
+  }
+
+  rng.shuffle(edit columns)
+  var writer = csv.Writer.for_programs(each(',', ';', '\t', '|'))
+  for row in 0..3 { writer.write_row(columns.map(column => column[row])) }
+  expect read(writer.take_text()).entries
+    == [Entry { account: 10, name: "Cash, petty" }, Entry { account: 20, name: "Fees; other" }]
+}
+
 test "a mistake is reported with its line" {
   expect refusal("") == "1: expected the columns `account` and `name`"
   expect refusal("10,Cash\n") == "1: expected the columns `account` and `name`"
   expect refusal("account,name\n10-1,Cash\n") == "2: {syntax.expected_account}"
   expect refusal("account,name\n10,Cash\n010,Bank\n") == "3: account 10 is listed twice"
   expect refusal("account,name\n10,\"Cash\n") == "2: a quote isn't closed"
+  expect refusal("account,name,Account\n10,Cash,11\n") == "1: two columns have the same name"
+  expect refusal("name,account,name\nCash,10,Bank\n") == "1: two columns have the same name"
+
+  uneven = "2: a row has a different number of cells than the header"
+  expect refusal("account,name\n10\n") == uneven
+  expect refusal("account,name\n10,Cash, petty\n") == uneven
 }

@@ -42,4 +42,6 @@
   in a comment, where it could hide a check. That includes a form feed.
 - Parentheses nest up to 999 deep, and subtotals to any depth. If any line or partial sum has a
   weight that doesn't fit in 64 bits, the file is refused.
-- A chart's separator is guessed, its other columns are ignored, and it can't list an account twice.
+- A chart's separator is whichever of a comma, a semicolon, a tab and a bar gives its first row the
+  columns `account` and `name`, once each, in any case. Its other columns are ignored, but every row
+  needs an account and a cell for each column. It can't list an account twice.

@@ -22,24 +22,60 @@ pub fn read(text: Str) -> Chart {
   Chart { entries }
 }
 
+const separators: List<csv.Separator> = [',', ';', '\t', '|']
+
+// How many columns there are, and the positions of the two that are used.
+data Columns { count: Size, account: Size, name: Size }
+
+// Returns none unless it has both columns. Other columns may share a heading.
+fn read_header(edit rows: csv.Reader) -> Columns? {
+  if not rows.next() { return none }
+
+  headings = rows.row.map(cell => cell.trim().lower_ascii())
+  columns = Columns {
+    count: headings.size,
+    account: try headings.find("account"),
+    name: try headings.find("name"),
+  }
+
+  if headings.count(heading => heading is "account" | "name") > 2 {
+    fail csv.ParseError { line: rows.line, kind: :duplicate_column }
+  }
+
+  columns
+}
+
+// A guess from the cells can be misled by other columns, so it's only for reporting a bad header.
+fn find_separator(text: Str) -> csv.Separator {
+  for separator in separators {
+    var rows = csv.reader(text, separator)
+    columns = read_header(edit rows) catch _ { continue }
+    if columns is not none { return separator }
+  }
+
+  csv.guess_separator(text)
+}
+
 fn read_entries(text: Str) -> List<Entry> {
-  var rows = csv.named_reader(text, csv.guess_separator(text))
-  rows.rename_columns(name => name.trim().lower_ascii())
-  (some(account_column), some(name_column)) = (rows.names.find("account"), rows.names.find("name"))
-    else fail Mistake {
-      line_number: rows.line,
-      message: "expected the columns `account` and `name`",
-    }
+  var rows = csv.reader(text, find_separator(text))
+  columns = read_header(edit rows) else fail Mistake {
+    line_number: rows.line,
+    message: "expected the columns `account` and `name`",
+  }
 
   var entries = List<Entry>(), seen = Set<Account>()
   while rows.next() {
-    account = syntax.read_account(rows.row[account_column].trim())
+    if rows.row.size != columns.count {
+      fail csv.ParseError { line: rows.line, kind: :wrong_cell_count }
+    }
+
+    account = syntax.read_account(rows.row[columns.account].trim())
       else fail Mistake { line_number: rows.line, message: syntax.expected_account }
     if not seen.add(account) {
       fail Mistake { line_number: rows.line, message: "account {account} is listed twice" }
     }
 
-    entries.push(Entry { account, name: rows.row[name_column].trim() })
+    entries.push(Entry { account, name: rows.row[columns.name].trim() })
   }
 
   entries

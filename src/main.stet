@@ -36,7 +36,27 @@ table Exit    | code: u8 {
 // Why the command couldn't give an answer.
 type Failure { exit: Exit = :bad_input, message: Text } where exit is :bad_input | :output_lost
 
+// This is the whole text of the file, apart from a byte-order mark.
+spec fn is_text_of(file: cli.File, text: Str) -> Bool {
+  any io.read_text(path, _) returned whole {
+    path == file.path() and text == whole.trim_prefix(byte_order_mark)
+  }
+}
+
+// The file has checks, and passes just when all of them hold, as they're written.
+spec fn is_verdict_on(file: cli.File, passes: Bool) -> Bool {
+  any syntax.parse(text) returned written {
+    all_hold = every equation in written.equations { meaning.holds(equation, written) }
+    is_text_of(file, text) and written.equations.size > 0 and passes == all_hold
+  }
+}
+
 fn main() -> u8 {
+  // `check` exits with 0 or 1 only as its verdict on the file that it was given.
+  claim after cli.read<Command>(_) returned :check(file, _) {
+    if result <= 1 { is_verdict_on(file, result == 0) }
+  }
+
   // A failure never looks like a verdict.
   claim if run_checks called {
     (result == 0) == (run_checks returned :success)
@@ -59,12 +79,8 @@ fn run(command: Command) -> Exit {
 }
 
 fn run_checks(file: cli.File, options: CheckOptions) -> Exit {
-  // It passes just when the file has checks and all of them hold, as they're written.
   claim if succeeds {
-    any syntax.parse(_) returned written {
-      all_hold = every equation in written.equations { meaning.holds(equation, written) }
-      written.equations.size > 0 and result == if all_hold { :success } else { :not_equal }
-    }
+    result is :success | :not_equal and is_verdict_on(file, result == :success)
   }
 
   loaded = read_statement(file)

@@ -43,6 +43,10 @@ spec fn is_text_of(file: cli.File, text: Str) -> Bool {
   }
 }
 
+spec fn is_statement_in(file: cli.File, loaded: Statement) -> Bool {
+  any statement.read(text) returned found { is_text_of(file, text) and found == loaded }
+}
+
 // The file has checks, and passes just when all of them hold, as they're written.
 spec fn is_verdict_on(file: cli.File, passes: Bool) -> Bool {
   any syntax.parse(text) returned written {
@@ -83,6 +87,12 @@ fn run_checks(file: cli.File, options: CheckOptions) -> Exit {
     result is :success | :not_equal and is_verdict_on(file, result == :success)
   }
 
+  claim if succeeds {
+    any Report.of_checks(used, _) returned text {
+      is_statement_in(file, used.statement) and io.printed() == text.bytes
+    }
+  }
+
   loaded = read_statement(file)
   if loaded.checks.is_empty() {
     fail Failure { message: "{shown(file)}: there's no `check` in it" }
@@ -96,6 +106,12 @@ fn run_checks(file: cli.File, options: CheckOptions) -> Exit {
 }
 
 fn expand_lines(file: cli.File, names: [Text]) -> Exit {
+  claim if succeeds {
+    any Report.of_lines(used, _, _) returned text {
+      is_statement_in(file, used.statement) and io.printed() == text.bytes
+    }
+  }
+
   loaded = read_statement(file)
   named: List<Line> = names.map(name => {
     loaded.lines.first_where(line => line.name == name)

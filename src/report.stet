@@ -1,9 +1,9 @@
 // Words the results for people.
 import printf
 import ./chart { Chart }
-import ./comparison { Difference }
+import ./comparison { Difference, are_right }
 import ./coverage { Range }
-import ./findings { Causes, Finding }
+import ./findings { Causes, Finding, are_explained }
 import ./formulas { Department, NodeId }
 import ./statement { Check, Line, Statement }
 import ./syntax { spelled }
@@ -13,6 +13,13 @@ pub data Report { file_name: Str, statement: read Statement, chart: Chart? = non
 
 // `findings` has a list for each of the statement's checks.
 pub fn Report.of_checks(self, findings: [List<Finding>]) -> Text {
+  proved require findings.size == @statement.checks.size
+  proved require every at, check in @statement.checks {
+    differences = findings[at].map(finding => finding.difference)
+    are_right(differences, @statement.formulas, check.sides, @statement.department_count())
+      and are_explained(differences, findings[at], @statement.formulas, check.sides)
+  }
+
   var out = ""
   for at, check in @statement.checks {
     found = findings[at]
@@ -29,6 +36,11 @@ pub fn Report.of_checks(self, findings: [List<Finding>]) -> Text {
 
 // `regions` has a list for each of the lines.
 pub fn Report.of_lines(self, lines: [Line], regions: [List<Difference>]) -> Text {
+  proved require regions.size == lines.size
+  proved require every at, line in lines {
+    @statement.lines.has(line) and @statement.are_regions_of(line, regions[at])
+  }
+
   var out = ""
   for at, line in lines {
     out.add("{spelled(line.name)}\n")

@@ -235,8 +235,7 @@ test "the example has the three mistakes that it says it has" with scenarios {
   })
 }
 
-test "the whole output and the exit code are what the model says" with scenarios {
-  sample = Sample.new(each(0..300))
+fn expect_as_modeled(sample: Sample) {
   scenarios.run(main, autostart: false, files: [("in", sample.text)], () => {
     checked = run_command("check in")
     expect model_report.with_barriers_sorted(checked.stdout.lines().map(row => "{row}"))
@@ -247,6 +246,15 @@ test "the whole output and the exit code are what the model says" with scenarios
     stdout = model_report.expanded(sample).join("\n") + "\n"
     expect run_command("expand in") == CommandResult { stdout }
   })
+}
+
+test "the whole output and the exit code are what the model says" with scenarios {
+  expect_as_modeled(Sample.new(each(0..300)))
+}
+
+// `stet test --for` only tries new statements if the seed is a parameter.
+test "they're what the model says for any seed" (seed: u32) with scenarios {
+  expect_as_modeled(Sample.new(seed))
 }
 
 // A change to the generator could otherwise empty the tests that use it, and they'd still pass.

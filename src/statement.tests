@@ -1,3 +1,4 @@
+import random
 import ./model { Sample }
 
 fn refusal(text: Str) -> Text {
@@ -72,6 +73,22 @@ test "each pair is in just the regions that the model says, and never in two" {
       }
     }
   }
+}
+
+const gaps: List<Text> = [" ", "\t", "\n", "\r\n\r\n", "#\n", " # \"+ 1 check 1 = 2\r\n"]
+
+test "white space and comments between tokens change nothing" (seed: u32) {
+  text = Sample.new(seed).text
+  var spaced = text
+  for token in ["(", ")", ",", ".."] { spaced = spaced.replace(token, " {token} ") }
+
+  var rng = random.new(seed), respaced = ""
+  for token in spaced.words() { respaced.add("{token}{gaps[rng.below(gaps.size)]}") }
+
+  (plain, loaded) = (read(text), read(respaced))
+  expect loaded.departments == plain.departments
+  expect loaded.differences() == plain.differences()
+  expect loaded.regions(loaded.lines) == plain.regions(plain.lines)
 }
 
 const all_the_syntax = """

@@ -8,6 +8,13 @@
   however often it was counted, and excluding an account that wasn't there changes nothing.
 - **What does an account number look like?** Taken as a whole number. Segmented codes such as
   4000-10 or 4000.10 are refused.
+- **May one account be subtracted from another with a plain `-`?** Taken as yes, if there's a space
+  on either side. So `4000 - 4999` and `4000- 4999` are subtractions, though their writer may have
+  meant a range. The alternative is to ask for `4000 - (4999)`.
+- **How large may a statement be?** No limit is set, and some shapes take quadratic time or memory,
+  or worse (README.md, Size). Changing that means another way to store weights, with new proofs.
+- **Should a chart's empty or short rows be allowed?** Taken as no. A spreadsheet may export a last
+  row of just commas, which is refused with its line number. The alternative is to skip it.
 
 ## Rules that must always hold
 1. Two totals are only called equal if every account and department pair has the same weight in both.
@@ -23,6 +30,8 @@
   but it's matched as a name, so 010 and 10 are two departments.
 - Names are matched exactly, with their case. A line and a department may share a name. A line's
   name can't be a number.
+- A name needs quotes if it's a keyword, or has anything but letters, 0 to 9 and `_`. An accent or a
+  vowel sign that's a character of its own, as in Thai or Hindi, doesn't count as a letter.
 - A file that declares no departments has one, with no name.
 - `check` refuses a file that has no checks.
 - A difference is an *omission* if either weight is 0, *opposite signs* if the signs differ, and
@@ -34,6 +43,8 @@
 - A term is listed if it brings in any part of a region, even if another term cancels it. It's
   listed once, with each subtotal before its own terms. A side that only names a line starts at that
   line's terms.
+- If a side's weight is 0, each filter or exclusion that stops part of the region is listed as
+  `kept out`, at the line of its `in`, `not` or `except`. They needn't be in the file's order.
 - The nearest ranges are shown only if no range of that side has any of the region's accounts. Of
   two below that end together the wider is shown, and any other tie goes to the one that's reached
   first.

@@ -14,7 +14,7 @@ with the columns `account` and `name`. An account that isn't in it is checked al
 `expand` prints the weights of the lines that you name, or of all.
 
 The exit code is 0 if all is well, 1 if a check doesn't hold, 2 for a mistake in a file or in the
-command, and 3 if output was lost.
+command, and 3 if output was lost. If its reader stops early, as `| head` does, it exits with 141.
 
 ## A statement file
 
@@ -74,8 +74,9 @@ Two of the example's three differences:
 
 ## What's proved, and what's only tested
 
-The proofs start at the terms and names that the parser returns, and stop at the exit code and at
-the results that are handed to the report. They hold whenever the command gives an answer.
+The proofs leave out how the parser turns text into terms, and how the report words its results.
+They do show that the parser gets the whole of the file that you named, that the report gets the
+results below, and that all of its text is printed. They hold whenever the command gives an answer.
 
 Proved:
 - **The verdict.** Once its arguments are read, `check` exits with 0 only if the file has checks and
@@ -93,14 +94,18 @@ Proved:
   run, and come in order of their accounts.
 - **The terms that brought a difference in.** For each side, they're just the ranges and subtotals
   by which some pair of the region gets in, as src/routes.stet defines that. Any weight but 0 has
-  such a range. The line number and the words that each is shown with are only tested.
+  such a range. This is about the formulas as they're stored. That every written term is stored,
+  with its line number and its words, is only tested.
+- **The characters.** An accepted statement has no direction mark, no Unicode line or
+  paragraph separator, and no control character but tab, LF and CR. That a CR needs an LF after it
+  is only tested.
 
 Only tested:
 - Parsing, and all that's printed: the verdicts, regions, weights and departments, each term's
   place, words and order, the filters and exclusions that kept an account out, and the nearest
-  ranges. On 300 random statements, the whole output and exit code of both commands are compared
-  with a plain model's (src/model.tests, src/model_report.tests), apart from the order of the
-  `kept out` rows.
+  ranges. On over 300 random statements, the whole output and exit code of both commands are
+  compared with a plain model's (src/model.tests, src/model_report.tests), apart from the order of
+  the `kept out` rows.
 - That a mistake is refused with its place, by examples and by putting mistakes among the terms of
   random statements.
 - Reading the arguments and the chart, choosing lines by name for `expand`, and which failures exit
@@ -115,3 +120,8 @@ built once and after the lines that it uses.
 Time grows with departments times ranges. With 500 departments that each have a term of their own,
 and 20,000 ranges that each leave a gap, a check took 24 seconds. A running total of thousands of
 separate ranges, each line adding one to the line before, takes quadratic memory: 400 MB for 3,000.
+
+Explaining omissions also takes time for each filter and exclusion, in each region and department:
+9 seconds for 1,000 exclusions in 500 such departments. Thousands of `except`s on one term take
+quadratic memory too. 6,000 took 1.4 GB and up to 45 seconds, but as `A except (1 + 3 + ...)` they
+took 0.02 seconds.

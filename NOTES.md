@@ -1,20 +1,9 @@
 # Notes
 
 ## Open questions about the spec
-- **Is the list of departments closed?** Taken as yes: a statement file declares its departments,
-  and equality is over those, used or not. Otherwise a total by department could never equal the
-  company's total. Accounts are open: every account number counts, whether or not it exists yet.
-- **Is an exclusion a subtraction?** Taken as no. An exclusion gives an account the weight 0,
-  however often it was counted, and excluding an account that wasn't there changes nothing.
-- **What does an account number look like?** Taken as a whole number. Segmented codes such as
-  4000-10 or 4000.10 are refused.
 - **May one account be subtracted from another with a plain `-`?** Taken as yes, if there's a space
   on either side. So `4000 - 4999` and `4000- 4999` are subtractions, though their writer may have
   meant a range. The alternative is to ask for `4000 - (4999)`.
-- **How large may a statement be?** No limit is set, and some shapes take quadratic time or memory,
-  or worse (README.md, Size). Changing that means another way to store weights, with new proofs.
-- **Should a chart's empty or short rows be allowed?** Taken as no. A spreadsheet may export a last
-  row of just commas, which is refused with its line number. The alternative is to skip it.
 
 ## Rules that must always hold
 1. Two totals are only called equal if every account and department pair has the same weight in both.
@@ -24,8 +13,15 @@
 5. What a filter or an exclusion leaves out isn't counted, and never turns negative.
 6. A difference names every formula that brought its accounts in, and blames no other.
 7. A file with a mistake in it is refused, with the place of the mistake. It never passes.
+8. An empty chart row never changes the report, and never hides an account that comes after it.
 
 ## Other rules
+- The departments are a closed list: equality is over those that the file declares, used or not.
+  Accounts are open: every account number counts, whether or not it exists yet.
+- An exclusion gives an account the weight 0, however often it was counted. Excluding an account
+  that wasn't there changes nothing.
+- An account is a whole number. Segmented codes such as 4000-10 or 4000.10 are refused.
+- A statement's size has no set limit, and the costs in README.md (Size) are accepted.
 - Leading zeros in an account number mean nothing, and aren't printed. A department may be a number,
   but it's matched as a name, so 010 and 10 are two departments.
 - Names are matched exactly, with their case. A line and a department may share a name. A line's
@@ -44,7 +40,8 @@
   listed once, with each subtotal before its own terms. A side that only names a line starts at that
   line's terms.
 - If a side's weight is 0, each filter or exclusion that stops part of the region is listed as
-  `kept out`, at the line of its `in`, `not` or `except`. They needn't be in the file's order.
+  `kept out`, at the line of its `in`, `not` or `except`. A side's `kept out` rows are in the
+  order in which those words are written: by line, then from left to right.
 - The nearest ranges are shown only if no range of that side has any of the region's accounts. Of
   two below that end together the wider is shown, and any other tie goes to the one that's reached
   first.
@@ -54,5 +51,7 @@
 - Parentheses nest up to 999 deep, and subtotals to any depth. If any line or partial sum has a
   weight that doesn't fit in 64 bits, the file is refused.
 - A chart's separator is whichever of a comma, a semicolon, a tab and a bar gives its first row the
-  columns `account` and `name`, once each, in any case. Its other columns are ignored, but every row
-  needs an account and a cell for each column. It can't list an account twice.
+  columns `account` and `name`, once each, in any case. Its other columns are ignored. It can't
+  list an account twice.
+- After a chart's header, a row whose cells are all empty or blank is skipped, however many it has,
+  but still counts in line numbers. Any other row needs an account and one cell for each column.

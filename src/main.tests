@@ -188,6 +188,56 @@ test "a mistake in any term of a random statement is refused, with its place" wi
   })
 }
 
+const dash_advice = "write `..` for a range, or put the second number in parentheses to subtract it"
+
+test "a range that's written with a dash is refused, and isn't taken as a subtraction"
+    with scenarios {
+  overlap = """
+    line Revenue = 4000 - 4999
+    line Other = 4500..4599
+    check Revenue except Other = Revenue
+    """
+  (text, place) = each(
+    (overlap, "1:21"),
+    ("departments 100, 150, 199\nline Plant = 5000..5999 in 100 -199\n", "2:32"),
+    ("line Sales = 4000..4999 except 4100- 4199\n", "1:36"),
+  )
+  expect_run(each("check in", "expand in"), text, refused("in:{place}: {dash_advice}"))
+}
+
+test "a dash that can't be meant as a range subtracts" with scenarios {
+  text = """
+    line A = 4000 - (4010)
+    line B = 4000..4099 - 4150
+    line C = 4000 - 4010..4019
+    line D = 1..9 + 5 - 5
+    line E = 4000
+      - 4010
+    line F = 4010 - 4000
+    """
+  stdout = """
+    A
+      +1 account 4000
+      -1 account 4010
+    B
+      +1 accounts 4000..4099
+      -1 account 4150
+    C
+      +1 account 4000
+      -1 accounts 4010..4019
+    D
+      +1 accounts 1..9
+    E
+      +1 account 4000
+      -1 account 4010
+    F
+      -1 account 4000
+      +1 account 4010
+
+    """
+  expect_run("expand in", text, CommandResult { stdout })
+}
+
 test "a file that isn't UTF-8 is refused" with scenarios {
   scenarios.run(main, autostart: false, () => {
     write_file("in", concat(["check 1 = 1 # caf", [0xE9]]))

@@ -77,13 +77,34 @@ test "each pair is in just the regions that the model says, and never in two" {
 
 const gaps: List<Text> = [" ", "\t", "\n", "\r\n\r\n", "#\n", " # \"+ 1 check 1 = 2\r\n"]
 
-test "white space and comments between tokens change nothing" (seed: u32) {
+// The token is a dash between two rising numbers, and neither is an end of a range.
+fn is_like_range(tokens: [Str], at: Size) -> Bool {
+  tokens[at] == "-"
+    and tokens[at - 1].to_int() is some(first)
+    and tokens[at + 1].to_int() is some(second)
+    and first < second
+    and tokens[at - 2] != ".."
+    and tokens.get(at + 2) != ".."
+}
+
+test "white space and comments change nothing, unless they make a dash look like a range" (
+  seed: u32,
+) {
   text = Sample.new(seed).text
   var spaced = text
   for token in ["(", ")", ",", ".."] { spaced = spaced.replace(token, " {token} ") }
 
   var rng = random.new(seed), respaced = ""
-  for token in spaced.words() { respaced.add("{token}{gaps[rng.below(gaps.size)]}") }
+  tokens = spaced.words().list()
+  for at, token in tokens {
+    if is_like_range(tokens, at) and not respaced.ends_with("\n") {
+      expect read(respaced + tokens[at..].join(" ")) fails scan.ParseError(e)
+        and e.offset == respaced.size
+      respaced.add("\n")
+    }
+
+    respaced.add("{token}{gaps[rng.below(gaps.size)]}")
+  }
 
   (plain, loaded) = (read(text), read(respaced))
   expect loaded.departments == plain.departments

@@ -36,6 +36,59 @@ test "what could be read in two ways is refused" {
   expect refusal("check 1 = 1 # fine\rcheck 1 = 2") == "1:19: a line has to end with LF or CR LF"
 }
 
+const dash_advice = "write `..` for a range, or put the second number in parentheses to subtract it"
+
+// What may be written beside a dash, and its value if it's an unquoted number.
+const neighbors: List<(Text, Int?)> = [
+  ("0", 0),
+  ("9", 9),
+  ("009", 9),
+  ("10", 10),
+  ("11", 11),
+  ("9a", none),
+  ("a9", none),
+  ("\"10\"", none),
+]
+
+const gaps: List<Text> = ["", " ", "\t ", "\n", " # - 99..\r\n "]
+
+test "a dash is refused just where it could be meant as a range, and otherwise subtracts" {
+  lead = each("", "-", "A + ", "A except ", "A in ", "A not in B, ", "0..", "A except 0 ..\n")
+  tail = each("", " in B", " except 0..99", "..99", " # end\n.. 99")
+  is_first_an_end = lead.contains("..")
+  is_second_an_end = tail.contains("..") and not tail.contains("except")
+  for (first, low) in neighbors {
+    for (second, high) in neighbors {
+      if (is_first_an_end and low is none) or (is_second_an_end and high is none) { continue }
+
+      is_rising = low is some(from) and high is some(to) and from < to
+      for before in gaps {
+        for after in gaps {
+          start = "line L = {lead}{first}{before}"
+          text = "{start}-{after}{second}{tail}"
+          is_like_range = is_rising and not (is_first_an_end or is_second_an_end)
+          is_unspaced = low is not none and "{before}{after}{second}"[0].is_digit()
+          if is_unspaced or (is_like_range and not before.contains("\n")) {
+            rows = start.lines()
+            expect refusal(text) == "{rows.size}:{rows[rows.size - 1].size + 1}: {dash_advice}"
+          } else {
+            expect parse(text).definitions[0].terms.last() is some(term)
+              and term.is_subtracted
+              and term.offset == start.size + 1 + after.size
+          }
+        }
+      }
+    }
+  }
+}
+
+test "a department's number is compared by its value, however long it is" {
+  huge = "9".repeat(40)
+  expect refusal("line A = 1 in {huge} - 5") == "accepted"
+  expect refusal("line A = 1 in {"0".repeat(40)}4 - 5") == "1:57: {dash_advice}"
+  expect refusal("line A = 1 in {huge} - 1{huge}") == "1:56: {dash_advice}"
+}
+
 test "a check can't hide in a comment, after what only looks like a line break" {
   line_break = each("\u{B}", "\u{85}", "\u{2028}", "\u{2029}")
   expect refusal("check 1 = 1 # fine{line_break}check 1 = 2")

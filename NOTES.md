@@ -1,9 +1,7 @@
 # Notes
 
 ## Open questions about the spec
-- **May one account be subtracted from another with a plain `-`?** Taken as yes, if there's a space
-  on either side. So `4000 - 4999` and `4000- 4999` are subtractions, though their writer may have
-  meant a range. The alternative is to ask for `4000 - (4999)`.
+None.
 
 ## Rules that must always hold
 1. Two totals are only called equal if every account and department pair has the same weight in both.
@@ -14,6 +12,8 @@
 6. A difference names every formula that brought its accounts in, and blames no other.
 7. A file with a mistake in it is refused, with the place of the mistake. It never passes.
 8. An empty chart row never changes the report, and never hides an account that comes after it.
+9. Two rising numbers with a dash between them on one line, neither the end of a range, are never
+   quietly taken as a subtraction.
 
 ## Other rules
 - The departments are a closed list: equality is over those that the file declares, used or not.
@@ -23,7 +23,8 @@
 - An account is a whole number. Segmented codes such as 4000-10 or 4000.10 are refused.
 - A statement's size has no set limit, and the costs in README.md (Size) are accepted.
 - Leading zeros in an account number mean nothing, and aren't printed. A department may be a number,
-  but it's matched as a name, so 010 and 10 are two departments.
+  but it's matched as a name, so 010 and 10 are two departments. Beside a `-`, it's
+  compared by its value, so `in 010 - 11` is refused.
 - Names are matched exactly, with their case. A line and a department may share a name. A line's
   name can't be a number.
 - A name needs quotes if it's a keyword, or has anything but letters, 0 to 9 and `_`. An accent or a

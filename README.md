@@ -42,8 +42,20 @@ command, and 3 if output was lost. If its reader stops early, as `| head` does, 
 | `A except B` | A, without whatever has a weight in B. Unlike `A - B`, that leaves 0 there, whatever the weights were. |
 
 A filter and then any exclusions apply to the one term before them, so write `(A + B) in Sales` to
-filter both. `A except B in Sales` needs parentheses, and `4000-4999` is refused, since each could
-be read in two ways. Line breaks don't matter, and `#` starts a comment.
+filter both. `A except B in Sales` needs parentheses, since it could be read in two ways. `#` starts
+a comment, and line breaks only matter in the rule that follows.
+
+`4000 - 4999` could be meant as a range, so it's refused: write `4000..4999` for the range, or
+`4000 - (4999)` to subtract. A `-` between two unquoted numbers is refused when all of these are
+true:
+- neither number is an end of a `..` range;
+- the second is larger than the first;
+- the `-` is on the same line as the first.
+
+That holds however it's spaced, after `except`, and where the first number is a department, as in
+`in 100 - 199`. So `4000..4099 - 4150`, `4000 - 4010..4019`, `5 - 5` and a `- 4010` that starts a
+line all subtract. With no space on either side, as in `4000-10`, a `-` between a number and a digit
+is always refused.
 
 To show that a total counts every account once, check it against the whole range, as above. Only
 declared departments are checked, so to allow for future ones, declare one more, such as `"Any new"`.
@@ -107,7 +119,7 @@ Only tested:
   compared with a plain model's (src/model.tests, src/model_report.tests), apart from the order of
   the `kept out` rows.
 - That a mistake is refused with its place, by examples and by putting mistakes among the terms of
-  random statements.
+  random statements. The rule for `-` is tried on combinations of its neighbors, places and layouts.
 - Reading the arguments and the chart, choosing lines by name for `expand`, and which failures exit
   with 2 and which with 3.
 - That a valid file does get an answer, with no panic.

@@ -5,6 +5,8 @@ import ./model_report
 
 const chart_text = "account,name\n10,Cash\n21,\"Fees\nand dues\"\n20,Rent\n"
 
+const dash_advice = "write `..` for a range, or put the second number in parentheses to subtract it"
+
 // Runs a command on a machine whose file `in` holds the text.
 fn expect_run(arguments: Str, text: Str, expected: CommandResult) {
   scenarios.run(main, autostart: false, files: [("in", text), ("chart", chart_text)], () => {
@@ -67,7 +69,7 @@ test "an omission shows the filter, the exclusion or the subtraction that caused
     with scenarios {
   text = """
     departments A, B
-    line Total = 10..19 except 11 - 15 + 20..29 in A
+    line Total = 10..19 except 11 - (15) + 20..29 in A
     check 10..29 = Total
     """
   stdout = """
@@ -175,7 +177,8 @@ test "a mistake in any term of a random statement is refused, with its place" wi
     ("+ 1 except Unknown", 12, "there's no line named Unknown"),
     ("+ 1 not in Unknown", 12, "there's no department named Unknown"),
     ("+ 2..1", 3, "this range ends before it starts"),
-    ("+ 1-2", 4, "write `..` for a range, or put spaces around `-` to subtract"),
+    ("+ 1-2", 4, dash_advice),
+    ("+ 1 - 2", 5, dash_advice),
   )
   scenarios.run(main, autostart: false, () => {
     rows = sample.text.lines()
@@ -187,8 +190,6 @@ test "a mistake in any term of a random statement is refused, with its place" wi
     }
   })
 }
-
-const dash_advice = "write `..` for a range, or put the second number in parentheses to subtract it"
 
 test "a range that's written with a dash is refused, and isn't taken as a subtraction"
     with scenarios {

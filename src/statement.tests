@@ -9,8 +9,8 @@ fn refusal(text: Str) -> Text {
 fn holds(text: Str) -> Bool { read(text).differences()[0].is_empty() }
 
 test "signs carry through parentheses and subtotals, in any order of lines" {
-  expect holds("check A = 1 - 2 + 3  line A = 1 - B  line B = 2 - C  line C = 3")
-  expect holds("check -(1 - 2 - 3 + 4 - 5) = 2..3 + 5 - (1 + 4)")
+  expect holds("check A = 1 - (2) + 3  line A = 1 - B  line B = 2 - C  line C = 3")
+  expect holds("check -(1 - (2) - (3) + 4 - (5)) = 2..3 + 5 - (1 + 4)")
   expect not holds("check -1 = 1")
 }
 

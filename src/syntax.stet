@@ -173,7 +173,7 @@ fn parse_operand(edit input: Scanner) -> Operand {
 fn parse_range(edit input: Scanner) -> Range {
   offset = token_offset(edit input)
   first = parse_account(edit input)
-  last = if input.eat_token("..") { parse_account(edit input) } else { first }
+  last = if input.eat_token("..") { parse_account(edit input, ends_range: true) } else { first }
   if first > last {
     fail input.error_at(offset, "this range ends before it starts")
   }
@@ -181,8 +181,8 @@ fn parse_range(edit input: Scanner) -> Range {
   Range { first, last }
 }
 
-fn parse_account(edit input: Scanner) -> Account {
-  word = eat_word(edit input)
+fn parse_account(edit input: Scanner, ends_range: Bool = false) -> Account {
+  word = eat_word(edit input, ends_range)
   read_account(word.text) else fail input.error_at(word.offset, expected_account)
 }
 
@@ -215,16 +215,37 @@ fn parse_name(edit input: Scanner, wanted: Str) -> Name {
   word
 }
 
-fn eat_word(edit input: Scanner) -> Name {
+fn eat_word(edit input: Scanner, ends_range: Bool = false) -> Name {
   offset = token_offset(edit input)
   text: Text = input.eat_chars_while(is_word_char)
-
-  // Whoever writes 4000-4999 probably doesn't mean one account minus another.
-  if is_number(text) and input.rest.bytes is ['-', '0'..='9', ..] {
-    fail input.error("write `..` for a range, or put spaces around `-` to subtract")
-  }
-
+  if is_number(text) { refuse_dash_after(input, text, ends_range) }
   Name { text, offset }
+}
+
+// Whoever writes 4000-4999 or 4000 - 4999 may well not mean one account minus another. The input is
+// just past the first number.
+fn refuse_dash_after(input: Scanner, first: Str, ends_range: Bool) {
+  var ahead = copy input
+  dash = token_offset(edit ahead)
+  if not ahead.eat("-") or ahead.text_since(input.offset()).has('\n') { return }
+
+  _ = ahead.skip_to_token()
+  second = ahead.eat_chars_while(is_word_char)
+  is_rising = is_number(second) and is_less(first, second)
+  is_beside_range = ends_range or ahead.eat_token("..")
+  is_unspaced = input.rest.bytes is ['-', '0'..='9', ..]
+  if is_unspaced or (is_rising and not is_beside_range) {
+    fail input.error_at(
+      dash,
+      "write `..` for a range, or put the second number in parentheses to subtract it",
+    )
+  }
+}
+
+// Compares two numbers by their digits, since a department's may be too long for an Int.
+fn is_less(first: Str, second: Str) -> Bool {
+  width = max(first.size, second.size)
+  first.pad_start(width, '0') < second.pad_start(width, '0')
 }
 
 fn eat_keyword(edit input: Scanner, keyword: Str) -> Bool {

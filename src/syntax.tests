@@ -1,3 +1,5 @@
+const dash_advice = "write `..` for a range, or put the second number in parentheses to subtract it"
+
 fn refusal(text: Str) -> Text {
   _ = parse(text) catch e { return "{e.line}:{e.column}: {e.message}" }
   "accepted"
@@ -25,18 +27,15 @@ test "a name may begin with a keyword or a digit" {
 }
 
 test "what could be read in two ways is refused" {
-  hyphen = "write `..` for a range, or put spaces around `-` to subtract"
-  expect refusal("line A = 4000-4999") == "1:14: {hyphen}"
-  expect refusal("line A = 1 in 100-200") == "1:18: {hyphen}"
-  expect refusal("line A = 4000 - 4999") == "accepted"
+  expect refusal("line A = 4000-4999") == "1:14: {dash_advice}"
+  expect refusal("line A = 1 in 100-200") == "1:18: {dash_advice}"
+  expect refusal("line A = 4000 - 4999") == "1:15: {dash_advice}"
   expect refusal("line A = 1..9 except 5 in Sales")
     == "1:24: add parentheses, to show what this filter applies to"
   expect refusal("line A = 1..9 except (5 in Sales)") == "accepted"
   expect refusal("line 4000 = 1") == "1:6: a line's name can't be a number"
   expect refusal("check 1 = 1 # fine\rcheck 1 = 2") == "1:19: a line has to end with LF or CR LF"
 }
-
-const dash_advice = "write `..` for a range, or put the second number in parentheses to subtract it"
 
 // What may be written beside a dash, and its value if it's an unquoted number.
 const neighbors: List<(Text, Int?)> = [

@@ -10,7 +10,8 @@ that brought them in.
     tmp/once expand examples/income.txt Marketing "Net income"
 
 `check` tries every check in the file. `--chart` is optional, and names the accounts from a CSV file
-with the columns `account` and `name`. An account that isn't in it is checked all the same.
+with the columns `account` and `name`, whose empty rows are skipped. An account that isn't in it is
+checked all the same.
 `expand` prints the weights of the lines that you name, or of all.
 
 The exit code is 0 if all is well, 1 if a check doesn't hold, 2 for a mistake in a file or in the

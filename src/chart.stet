@@ -65,6 +65,7 @@ fn read_entries(text: Str) -> List<Entry> {
 
   var entries = List<Entry>(), seen = Set<Account>()
   while rows.next() {
+    if rows.row.all(cell => cell.is_blank()) { continue }
     if rows.row.size != columns.count {
       fail csv.ParseError { line: rows.line, kind: :wrong_cell_count }
     }

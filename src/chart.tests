@@ -39,6 +39,38 @@ test "a chart's entries don't depend on its separator or on its other columns" (
     == [Entry { account: 10, name: "Cash, petty" }, Entry { account: 20, name: "Fees; other" }]
 }
 
+const blank_cells: List<Text> = ["", "", " ", "\t ", "\u{A0}", "\"\"", "\" \n\""]
+
+test "empty rows change no entry, and count in a later mistake's line number" (seed: u64) {
+  var rng = random.new(seed)
+  separator = each(",", ";", "\t", "|")
+  ending = each("\n", "\r\n")
+  var text = ""
+  for row in ["account,name,type", "20,Fees,", "10,,", "30,Rent,E"] {
+    text.add(row.replace(",", separator) + ending)
+    for _ in 0..rng.below(4) {
+      cells = List.filled_by(1 + rng.below(5), _ => blank_cells[rng.below(blank_cells.size)])
+      text.add(cells.join(separator) + ending)
+    }
+  }
+
+  expect read(text).entries == [
+    Entry { account: 10, name: "" },
+    Entry { account: 20, name: "Fees" },
+    Entry { account: 30, name: "Rent" },
+  ]
+  expect refusal("{text}10{separator}{separator}")
+    == "{text.count("\n") + 1}: account 10 is listed twice"
+}
+
+test "a row isn't empty if any cell has something in it, and the header has to come first" {
+  expect refusal("account;name\n5;Cash\n;\n;Assets\n") == "4: {syntax.expected_account}"
+  expect refusal("account,name,type\n,,Asset\n") == "2: {syntax.expected_account}"
+  expect refusal("account,name\n{each("10", ",,x", ";;")}\n")
+    == "2: a row has a different number of cells than the header"
+  expect refusal(",\naccount,name\n") == "1: expected the columns `account` and `name`"
+}
+
 test "a mistake is reported with its line" {
   expect refusal("") == "1: expected the columns `account` and `name`"
   expect refusal("10,Cash\n") == "1: expected the columns `account` and `name`"

@@ -129,6 +129,59 @@ test "the chart names accounts, and an omission is reported even if the chart la
   })
 }
 
+test "a chart's empty rows are skipped, and all of a region's accounts are named" with scenarios {
+  text = "line Costs = 6000..6799 + 6900..6999\ncheck Costs = 6000..6999\n"
+  exported = """
+    account,name,type
+    ,,
+    6800,Rent,Expense
+    6801,Power,Expense
+    6802,Water,Expense
+    6803,Phones,Expense
+    6804,Postage,Expense
+    6805,Travel,Expense
+     , ,
+    ,
+    6806,Meals,Expense
+    6807,Training,Expense
+    6808,Insurance,Expense
+    6809,Repairs,Expense
+    6810,Cleaning,Expense
+    6811,Security,Expense
+    ,,
+    ,,,,
+
+    """
+  stdout = """
+    in:2: NOT EQUAL: Costs and 6000..6999
+
+      Omission: accounts 6800..6899
+        in the chart: 6800 Rent
+        in the chart: 6801 Power
+        in the chart: 6802 Water
+        in the chart: 6803 Phones
+        in the chart: 6804 Postage
+        in the chart: 6805 Travel
+        in the chart: 6806 Meals
+        in the chart: 6807 Training
+        in the chart: 6808 Insurance
+        in the chart: 6809 Repairs
+        in the chart: 6810 Cleaning
+        in the chart: 6811 Security
+        Costs has weight 0
+          in:1: nearest below: Costs adds 6000..6799
+          in:1: nearest above: Costs adds 6900..6999
+        6000..6999 has weight +1
+          in:2: the right side adds 6000..6999
+
+    1 check: 0 equal, 1 not equal
+
+    """
+  scenarios.run(main, autostart: false, files: [("in", text), ("chart", exported)], () => {
+    expect run_command("check in --chart chart") == CommandResult { exit_code: 1, stdout }
+  })
+}
+
 test "expand shows the weights of all lines, or of those named" with scenarios {
   text = """
     departments Sales, Admin

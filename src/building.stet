@@ -250,7 +250,7 @@ data Scope { owner: Text, is_subtracted: Bool = false }
 fn Builder.add(edit self, take node: Node, offset: Size, take description: Text? = none) -> NodeId {
   claim @extends(old self) and @formulas.nodes.get(result) == node
 
-  @origins.push(Origin { line_number: @index.line_at(offset), description })
+  @origins.push(Origin { offset, line_number: @index.line_at(offset), description })
   @formulas.add(node)
 }
 

@@ -13,7 +13,7 @@ pub data Causes {
   // own terms.
   sources: List<NodeId> = [],
 
-  // If the weight is 0, the filters and exclusions that stop any of them.
+  // If the weight is 0, the filters and exclusions that stop any of them, in no set order.
   barriers: List<NodeId> = [],
 
   // If none of the side's ranges has the accounts, the ranges that they fall between.
@@ -484,7 +484,7 @@ fn Trail.causes(self, all: Formulas, side: Side) -> Causes {
 
   Causes {
     sources: ids.filter(id => all.nodes[id] is :accounts(_) | :subtotal(_)),
-    barriers: @barriers.keys().sorted(),
+    barriers: @barriers.keys(),
   }
 }
 

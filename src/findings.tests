@@ -76,7 +76,11 @@ test "a difference names just the terms that the model does" {
 
         barriers = Set.of(pairs.flat_map(pair => sample.barriers(terms, pair))).keys()
         expect line_numbers(loaded, causes.barriers)
-          == if weight == 0 { barriers.map(barrier => barrier.line_number).sorted() } else { [] }
+          == if weight == 0 {
+            barriers.map(barrier => barrier.place.line_number).sorted()
+          } else {
+            []
+          }
       }
     }
   }

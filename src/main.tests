@@ -100,6 +100,51 @@ test "an omission shows the filter, the exclusion or the subtraction that caused
   expect_run("check in", text, CommandResult { exit_code: 1, stdout })
 }
 
+test "`kept out` rows are in the file's order, though a subtotal is defined after its use"
+    with scenarios {
+  text = """
+    departments Sales, Plant
+    line Costs = 6000..6999 except 6500
+      + Events
+    line Events = 6500 in Sales except 6400..6599
+    check Costs = 6000..6999
+    """
+  stdout = """
+    in:5: NOT EQUAL: Costs and 6000..6999
+
+      Omission: account 6500 in every department
+        Costs has weight 0
+          in:2: kept out: Costs takes 6000..6999 except 6500
+          in:4: kept out: Events takes 6500 only in Sales
+          in:4: kept out: Events takes 6500 except 6400..6599
+        6000..6999 has weight +1
+          in:5: the right side adds 6000..6999
+
+    1 check: 0 equal, 1 not equal
+
+    """
+  expect_run("check in", text, CommandResult { exit_code: 1, stdout })
+}
+
+test "`kept out` rows of one line of the file go from left to right" with scenarios {
+  text = "check B + 5 except 3..5 = 5  line B = A + 5 except 5  line A = 5 except 4..5"
+  stdout = """
+    in:1: NOT EQUAL: the left side and 5
+
+      Omission: account 5
+        the left side has weight 0
+          in:1: kept out: the left side takes 5 except 3..5
+          in:1: kept out: B takes 5 except 5
+          in:1: kept out: A takes 5 except 4..5
+        5 has weight +1
+          in:1: the right side adds 5
+
+    1 check: 0 equal, 1 not equal
+
+    """
+  expect_run("check in", text, CommandResult { exit_code: 1, stdout })
+}
+
 test "the chart names accounts, and an omission is reported even if the chart lacks it"
     with scenarios {
   stdout = """
@@ -342,8 +387,7 @@ test "the example has the three mistakes that it says it has" with scenarios {
 fn expect_as_modeled(sample: Sample) {
   scenarios.run(main, autostart: false, files: [("in", sample.text)], () => {
     checked = run_command("check in")
-    expect model_report.with_barriers_sorted(checked.stdout.lines().map(row => "{row}"))
-      == model_report.checked(sample)
+    expect checked.stdout == model_report.checked(sample).join("\n") + "\n"
     expect checked.exit_code == if model_report.all_checks_hold(sample) { 0 } else { 1 }
     expect checked.stderr == ""
 

@@ -26,8 +26,10 @@ pub data Term {
   operand: Operand,
   restrictions: List<Restriction>,
   line_number: Int = 0,  // each term starts a line of the text
-  restriction_line_numbers: List<Int> = [],
+  restriction_places: List<Place> = [],
 }
+
+pub data Place { line_number: Int, column: Int }
 
 pub data Check { left: List<Term>, right: List<Term>, line_number: Int = 0 }
 
@@ -152,7 +154,8 @@ fn write_formula(edit text: Text, edit terms: List<Term>) {
     for edit restriction in term.restrictions {
       // The size of the text stands in for a random choice of layout.
       if text.size % 2 == 0 { text.add("\n") }
-      term.restriction_line_numbers.push(text.count("\n") + 1)
+      column = text.size - (text.find_last('\n') else panic("each term starts a line"))
+      term.restriction_places.push(Place { line_number: text.count("\n") + 1, column })
       match edit restriction {
         :only_in(listed) => text.add(" in {department_names(listed)}")
         :not_in(listed) => text.add(" not in {department_names(listed)}")
@@ -237,8 +240,8 @@ pub fn Sample.sources(self, terms: [Term], pair: Pair) -> List<Int> {
   found
 }
 
-// A term, and the position and the line of one of its restrictions.
-pub data Barrier { term_line_number: Int, restriction: Int, line_number: Int }
+// A term, and the position and the place of one of its restrictions.
+pub data Barrier { term_line_number: Int, restriction: Int, place: Place }
 
 // The restrictions, at any depth, that this pair gets to and is then left out by.
 pub fn Sample.barriers(self, terms: [Term], pair: Pair) -> List<Barrier> {
@@ -247,8 +250,8 @@ pub fn Sample.barriers(self, terms: [Term], pair: Pair) -> List<Barrier> {
     inner = @terms_in(term.operand)
     if @first_refusal(term, pair) is some(restriction)
         and (has_account(term.operand, pair) or not @sources(inner, pair).is_empty()) {
-      line_number = term.restriction_line_numbers[restriction]
-      found.push(Barrier { term_line_number: term.line_number, restriction, line_number })
+      place = term.restriction_places[restriction]
+      found.push(Barrier { term_line_number: term.line_number, restriction, place })
     }
 
     found.append(@barriers(inner, pair))

@@ -116,7 +116,7 @@ fn Mention.barrier_row(self, barrier: Barrier) -> Text {
     :except(excluded) => "except {excluded.label()}"
   }
 
-  "      in:{barrier.line_number}: kept out: {@owner} takes {@term.operand.label()} {how}"
+  "      in:{barrier.place.line_number}: kept out: {@owner} takes {@term.operand.label()} {how}"
 }
 
 type Side { label: Text, owner: Text, terms: List<Term> }
@@ -149,13 +149,14 @@ fn Side.rows(self, sample: Sample, region: Region, weight: Int) -> List<Text> {
   if weight != 0 { return rows }
 
   mentions = @mentions(sample, _ => true)
-  for barrier in Set.of(pairs.flat_map(pair => sample.barriers(@terms, pair))) {
+  barriers = Set.of(pairs.flat_map(pair => sample.barriers(@terms, pair))).keys()
+  for barrier in barriers.sorted_by(barrier => (barrier.place.line_number, barrier.place.column)) {
     mention = mentions.first_where(other => other.term.line_number == barrier.term_line_number)
       else panic("a barrier is one of the side's terms")
     rows.push(mention.barrier_row(barrier))
   }
 
-  with_barriers_sorted(rows) + nearest_rows(mentions, run)
+  rows + nearest_rows(mentions, run)
 }
 
 fn nearest_rows(mentions: [Mention], run: Run) -> List<Text> {
@@ -199,11 +200,4 @@ fn Side.mentions(self, sample: Sample, is_wanted: fn(Term) -> Bool) -> List<Ment
   }
 
   listed
-}
-
-// Nothing says what order a side's barriers come in, so both versions are sorted to be compared.
-pub fn with_barriers_sorted(rows: [Text]) -> List<Text> {
-  rows.chunks_by(row => row.contains(": kept out: ")).flat_map(run => {
-    if run[0].contains(": kept out: ") { run.sorted() } else { copy run }
-  })
 }

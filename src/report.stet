@@ -73,7 +73,8 @@ fn one_line(text: Str) -> Text { printf.replace_control_chars(text.words().list(
 fn Report.side(self, label: Str, weight: Int, causes: Causes) -> Text {
   var out = "    {label} has weight {signed(weight)}\n"
   for id in causes.sources { out.add(@term(id)) }
-  for id in causes.barriers { out.add(@term(id, role: "kept out: ")) }
+  barriers = causes.barriers.sorted_by(id => @statement.origins[id].offset)
+  for id in barriers { out.add(@term(id, role: "kept out: ")) }
   if causes.range_below is some(id) { out.add(@term(id, role: "nearest below: ")) }
   if causes.range_above is some(id) { out.add(@term(id, role: "nearest above: ")) }
   out

@@ -15,7 +15,7 @@ pub data Check { line_number: Int, sides: Sides, left_label: Text, right_label: 
 
 // Where a node was written. Ranges, subtotals, filters and exclusions have a description, such as
 // "Payroll adds 6000". The sums that join them have none.
-pub data Origin { line_number: Int, description: Text? }
+pub data Origin { offset: Size, line_number: Int, description: Text? }
 
 pub data Statement {
   departments: List<Text>,

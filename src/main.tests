@@ -386,7 +386,13 @@ test "the example has the three mistakes that it says it has" with scenarios {
 
 fn expect_as_modeled(sample: Sample) {
   scenarios.run(main, autostart: false, files: [("in", sample.text)], () => {
-    checked = run_command("check in")
+    var arguments = "check in"
+    if sample.chart is some(accounts) {
+      write_file("chart", "account,name\n" + accounts.map(n => "{n},A{n}\n").join(""))
+      arguments.add(" --chart chart")
+    }
+
+    checked = run_command(arguments)
     expect checked.stdout == model_report.checked(sample).join("\n") + "\n"
     expect checked.exit_code == if model_report.all_checks_hold(sample) { 0 } else { 1 }
     expect checked.stderr == ""
@@ -423,6 +429,8 @@ test "the random statements reach every kind of result" {
     "nearest below",
     "nearest above",
     "account 999999999999999999",
+    "not in the chart yet",
+    "in the chart: 50 A50",
   ]
   expect wanted.filter(words => reports.count(text => text.contains(words)) < 5) == []
 }

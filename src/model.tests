@@ -40,6 +40,7 @@ pub data Sample {
   checks: List<Check> = [],  // in the order of the text
   line_order: List<Int> = [],
   text: Text = "",
+  chart: List<Int>? = none,  // its accounts, in any order. Account n is named An.
 }
 
 pub fn Sample.new(seed: Int) -> Sample {
@@ -55,6 +56,7 @@ pub fn Sample.new(seed: Int) -> Sample {
 
   var sample = Sample { declared_departments: maker.departments, lines: maker.lines }
   for part in parts { sample.write(part) }
+  if maker.rng.below(2) == 0 { sample.chart = maker.chart() }
   sample
 }
 
@@ -108,6 +110,14 @@ fn Maker.operand(edit self, depth: Int) -> Operand {
     first = @rng.below(@used_blocks)
     :accounts(first, first + @rng.below(@used_blocks - first))
   }
+}
+
+// Any of the accounts from 0 up, and of the highest. Most are in the one wide block.
+fn Maker.chart(edit self) -> List<Int> {
+  var accounts = List.filled_by(@rng.below(80), n => n) + [highest - 2, highest - 1, highest]
+  @rng.shuffle(edit accounts)
+  accounts.truncate(@rng.below(accounts.size + 1))
+  accounts
 }
 
 // A formula's operand, if it has nothing else.

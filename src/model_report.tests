@@ -61,6 +61,7 @@ pub fn checked(sample: Sample) -> List<Text> {
     for region in differing {
       rows.push("")
       rows.push("  {kind(region.run)}: {place(sample, region)}")
+      if sample.chart is some(accounts) { rows.append(chart_rows(accounts, region.run)) }
       rows.append(left.rows(sample, region, region.run.left))
       rows.append(right.rows(sample, region, region.run.right))
     }
@@ -73,6 +74,12 @@ pub fn checked(sample: Sample) -> List<Text> {
     "{count} check{if count == 1 { "" } else { "s" }}: {equal} equal, {count - equal} not equal"
   )
   rows
+}
+
+fn chart_rows(accounts: [Int], run: Run) -> List<Text> {
+  named = accounts.filter(account => blocks[run.first].first <= account <= blocks[run.last].last)
+  if named.is_empty() { return ["    not in the chart yet"] }
+  named.sorted().map(account => "    in the chart: {account} A{account}")
 }
 
 fn kind(run: Run) -> Str {

@@ -3,12 +3,18 @@
 set -eu
 
 # Checks a file that has differences, and counts the rows of the report that match a pattern.
+# Any more arguments are options for the check.
 expect_rows() {
+  file=$1 count=$2 pattern=$3
+  shift 3
   code=0
-  "$PROGRAM" check "$1" > out || code=$?
-  [ "$code" = 1 ] || { echo "$1: expected exit code 1, but got $code"; exit 1; }
-  rows=$(grep -c -- "$3" out || true)
-  [ "$rows" = "$2" ] || { echo "$1: expected $2 rows with '$3', but got $rows"; exit 1; }
+  "$PROGRAM" check "$file" "$@" > out || code=$?
+  [ "$code" = 1 ] || { echo "$file: expected exit code 1, but got $code"; exit 1; }
+  rows=$(grep -c -- "$pattern" out || true)
+  if [ "$rows" != "$count" ]; then
+    echo "$file: expected $count rows with '$pattern', but got $rows"
+    exit 1
+  fi
 }
 
 # 500 departments, and 5,000 ranges in 50 lines, with a gap after each range.
@@ -37,3 +43,11 @@ awk 'BEGIN {
   print "line L0 = 0"
 }' > deep
 expect_rows deep 100000 ': L[0-9]* adds '
+
+# A chart with 100,000 accounts in one omission, and an empty row after each.
+awk 'BEGIN {
+  print "account,name"
+  for (i = 1; i <= 100000; i++) print i ",Account " i "\n,"
+}' > chart
+echo 'check 0 = 0..100000' > omission
+expect_rows omission 100000 'in the chart: \([0-9]*\) Account \1$' --chart chart

@@ -115,9 +115,10 @@ Proved:
 
 Only tested:
 - Parsing, and all that's printed: the verdicts, regions, weights and departments, each term's
-  place, words and order, the filters and exclusions that kept an account out, and the nearest
-  ranges. On over 300 random statements, the whole output and exit code of both commands are
-  compared with a plain model's (src/model.tests, src/model_report.tests).
+  place, words and order, the filters and exclusions that kept an account out, the nearest
+  ranges, the quotes on names, and the chart's accounts. On over 300 random statements, about half
+  with a chart, the whole output and exit code of both commands are compared with a plain model's
+  (src/model.tests, src/model_report.tests).
 - That a mistake is refused with its place, by examples and by putting mistakes among the terms of
   random statements. The rule for `-` is tried on combinations of its neighbors, places and layouts.
 - Reading the arguments and the chart, choosing lines by name for `expand`, and which failures exit

@@ -145,6 +145,28 @@ test "`kept out` rows of one line of the file go from left to right" with scenar
   expect_run("check in", text, CommandResult { exit_code: 1, stdout })
 }
 
+test "a formula is named as it has to be written, with its quotes" with scenarios {
+  text = """
+    line "Cost of sales" = 5000..5999
+    line "Gross profit" = 4000..4999 - "Cost of sales"
+    check "Gross profit" = 4000..4999 - 5000..5899
+    """
+  stdout = """
+    in:3: NOT EQUAL: "Gross profit" and the right side
+
+      Omission: accounts 5900..5999
+        "Gross profit" has weight -1
+          in:2: "Gross profit" subtracts "Cost of sales"
+          in:1: "Cost of sales" adds 5000..5999
+        the right side has weight 0
+          in:3: nearest below: the right side subtracts 5000..5899
+
+    1 check: 0 equal, 1 not equal
+
+    """
+  expect_run("check in", text, CommandResult { exit_code: 1, stdout })
+}
+
 test "the chart names accounts, and an omission is reported even if the chart lacks it"
     with scenarios {
   stdout = """
@@ -264,6 +286,7 @@ test "a file that can't be checked never passes" with scenarios {
     ("check in", "check 1 = 1\nline A = B", "in:2:10: there's no line named B"),
     ("check in --chart in", "check 1 = 1", "in:1: expected the columns `account` and `name`"),
     ("expand in A B", "line A = 1", "in: there's no line named B"),
+    ("expand in check", "line A = 1", "in: there's no line named \"check\""),
   )
   expect_run(arguments, text, refused(message))
 }
@@ -429,6 +452,9 @@ test "the random statements reach every kind of result" {
     "nearest below",
     "nearest above",
     "account 999999999999999999",
+    ": \"P&L\" adds",
+    "subtracts \"P&L\"",
+    "only in \"R&D\"",
     "not in the chart yet",
     "in the chart: 50 A50",
   ]

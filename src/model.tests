@@ -33,7 +33,11 @@ pub data Place { line_number: Int, column: Int }
 
 pub data Check { left: List<Term>, right: List<Term>, line_number: Int = 0 }
 
-// Line n is named Ln, and only uses lines with lower numbers. Department n is named Dn.
+// The names, by position, as they have to be written. Some need their quotes.
+pub const line_names: List<Text> = ["L0", "\"P&L\"", "L2", "\"check\"", "L4"]
+const department_spellings: List<Text> = ["D0", "\"R&D\"", "D2", "\"in\"", "D4", "D5"]
+
+// A line only uses lines at lower positions.
 pub data Sample {
   declared_departments: Size,
   lines: List<List<Term>>,
@@ -137,7 +141,7 @@ fn Sample.write(edit self, part: Part) {
       @text.add("departments {department_names(List.filled_by(@declared_departments, n => n))}")
     }
     :line(line) => {
-      @text.add("line L{line} =")
+      @text.add("line {line_names[line]} =")
       write_formula(edit @text, edit @lines[line])
       @line_order.push(line)
     }
@@ -194,13 +198,13 @@ pub fn Operand.label(self) -> Text {
       (low, high) = (blocks[first].first, blocks[last].last)
       if low == high { "{low}" } else { "{low}..{high}" }
     }
-    :line(line) => "L{line}"
+    :line(line) => line_names[line]
     :group(_) => "(...)"
   }
 }
 
 pub fn department_names(departments: [Int]) -> Text {
-  departments.map(department => "D{department}").join(", ")
+  departments.map(department => department_spellings[department]).join(", ")
 }
 
 pub fn Sample.department_count(self) -> Size { max(@declared_departments, 1) }

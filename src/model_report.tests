@@ -1,6 +1,6 @@
 // What the command should print for a random statement, worked out from README.md and NOTES.md.
 // Like the model, it uses none of the program's code.
-import ./model { Barrier, Check, Operand, Pair, Sample, Term, blocks, department_names }
+import ./model { Barrier, Check, Operand, Pair, Sample, Term, blocks, department_names, line_names }
 
 // A run of blocks, with both ends, and the weights that two formulas have throughout it.
 data Run { first: Int, last: Int, left: Int, right: Int }
@@ -38,7 +38,7 @@ pub fn all_checks_hold(sample: Sample) -> Bool {
 pub fn expanded(sample: Sample) -> List<Text> {
   var rows = List<Text>()
   for line in sample.line_order {
-    rows.push("L{line}")
+    rows.push(line_names[line])
     counted = regions(sample, sample.lines[line], [])
     if counted.is_empty() { rows.push("  counts no account") }
     for region in counted {
@@ -130,7 +130,9 @@ type Side { label: Text, owner: Text, terms: List<Term> }
 
 fn Side.new(sample: Sample, terms: [Term], name: Str) -> Side {
   match model.lone_operand(terms) {
-    some(:line(line)) => Side { label: "L{line}", owner: "L{line}", terms: sample.lines[line] }
+    some(:line(line)) => {
+      Side { label: line_names[line], owner: line_names[line], terms: sample.lines[line] }
+    }
     some(:accounts(first, last)) => {
       Side { label: Operand.accounts(first, last).label(), owner: name, terms }
     }
@@ -194,7 +196,7 @@ fn Side.mentions(self, sample: Sample, is_wanted: fn(Term) -> Bool) -> List<Ment
     if listed.has(mention) or not is_wanted(mention.term) { continue }
 
     (owner, sign) = if mention.term.operand is :line(line) {
-      ("L{line}", 1)
+      (line_names[line], 1)
     } else {
       (mention.owner, mention.sign)
     }

@@ -36,10 +36,13 @@ test "a name has to be declared exactly once" {
     == "2:19: there's no department named sales"
   expect refusal("line A = 1\nline \"A\" = 2") == "2:6: there's already a line named A"
   expect refusal("departments A, B\ndepartments A") == "2:13: there's already a department named A"
+  expect refusal("departments \"R&D\", \"R&D\"")
+    == "1:20: there's already a department named \"R&D\""
 }
 
 test "a line can't depend on itself" {
   expect refusal("line A = A") == "1:6: A depends on itself: A > A"
+  expect refusal("line \"P&L\" = \"P&L\"") == "1:6: \"P&L\" depends on itself: \"P&L\" > \"P&L\""
   expect refusal("line A = 1 + (B)\nline B = 2 except C\nline C = A")
     == "1:6: A depends on itself: A > B > C > A"
 }

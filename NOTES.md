@@ -14,6 +14,11 @@ None.
 8. An empty chart row never changes the report, and never hides an account that comes after it.
 9. Two rising numbers with a dash between them on one line, neither the end of a range, are never
    quietly taken as a subtraction.
+10. A statement has just the weights, verdicts and blamed terms that it would have with each list of
+    departments spelled out. A department that one list reaches twice counts once.
+11. The names printed for a region stand for exactly its departments, and no two share one.
+12. Groups and ranges of departments change nothing that `check` and `expand` print for an accepted
+    file that has none, even if it uses `group` as a name.
 
 ## Other rules
 - The departments are a closed list: equality is over those that the file declares, used or not.
@@ -25,8 +30,14 @@ None.
 - Leading zeros in an account number mean nothing, and aren't printed. A department may be a number,
   but it's matched as a name, so 010 and 10 are two departments. Beside a `-`, it's
   compared by its value, so `in 010 - 11` is refused.
+- The ends of a range of departments may have any number of digits. It takes a department that was
+  declared in quotes too, such as `"100"`. A `kept out` row shows both its ends, even in `5..5`.
 - Names are matched exactly, with their case. A line and a department may share a name. A line's
-  name can't be a number.
+  or a group's name can't be a number, even in quotes.
+- An unknown name in a list is called a "department or group" if the file has groups, and otherwise
+  a "department".
+- A circle of groups is refused at the definition of one of its groups, and the message shows the
+  whole circle.
 - A name needs quotes if it's a keyword, or has anything but letters, 0 to 9 and `_`. An accent or a
   vowel sign that's a character of its own, as in Thai or Hindi, doesn't count as a letter.
 - A file that declares no departments has one, with no name.
@@ -36,7 +47,9 @@ None.
 - A region is a longest run of accounts with the same weights, in all the departments that have that
   very run. No pair is in two regions. They're listed in order of their accounts.
 - A region's departments are listed in the order they were declared, or as "every department but"
-  the others if it has more than three times as many as it lacks.
+  the others if its own list has more than three times as many names as theirs. Both lists are first
+  shortened by the file's groups, as README.md says.
+- For a file with departments and no groups, `groups` prints just the row `in no group`.
 - A term is listed if it brings in any part of a region, even if another term cancels it. It's
   listed once, with each subtotal before its own terms. A side that only names a line starts at that
   line's terms.

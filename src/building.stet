@@ -11,7 +11,7 @@ fn build(text: Str, file: File) -> Statement {
   var builder = Builder {
     text,
     index: scan.LineIndex.new(text),
-    departments: Names.new(text, "department", file.departments),
+    directory: Directory.new(text, file),
     lines: Names.new(text, "line", file.definitions.map(definition => definition.name)),
   }
 
@@ -19,7 +19,7 @@ fn build(text: Str, file: File) -> Statement {
   checks = builder.add_checks(file.equations)
   spec built = builder
   loaded = Statement {
-    departments: builder.departments.positions.keys(),
+    departments: builder.directory.departments.positions.keys(),
     lines: builder.lines.positions.map((name, at) => Line { name, node: builder.line_nodes[at] }),
     checks,
     formulas: builder.formulas,
@@ -83,7 +83,7 @@ fn mistake(text: Str, name: Name, message: Str) -> scan.ParseError {
 type Builder {
   text: Str,
   index: scan.LineIndex,
-  departments: Names,
+  directory: Directory,
   lines: Names,
   line_nodes: Map<Size, NodeId> = Map(),  // by the position of the line
   formulas: Formulas = Formulas.new(),
@@ -92,7 +92,7 @@ type Builder {
   claim every _, id in @line_nodes { id < @formulas.nodes.size }
 
 spec fn Builder.places(self, point: Point, department: Department) -> Bool {
-  every name, position in @departments.positions {
+  every name, position in @directory.departments.positions {
     (point.department == name) == (department == position)
   }
 }
@@ -109,7 +109,7 @@ spec fn Builder.agrees(self, point: Point, department: Department) -> Bool {
 // Nodes have been added, and nothing else that gives them a meaning has changed.
 spec fn Builder.extends(self, earlier: Builder) -> Bool {
   @formulas.extends(earlier.formulas)
-    and identical(@departments, earlier.departments)
+    and identical(@directory, earlier.directory)
     and identical(@lines, earlier.lines)
     and identical(@line_nodes, earlier.line_nodes)
     and every point: Point, department: Department {
@@ -155,7 +155,7 @@ fn Builder.add_line(edit self, definition: Definition, position: Size) {
     if at == position { name == definition.name.text }
   }
 
-  claim identical(@lines, old @lines) and identical(@departments, old @departments)
+  claim identical(@lines, old @lines) and identical(@directory, old @directory)
   claim if succeeds {
     every at: Size {
       @line_nodes.has(at) == (at == position or (old @line_nodes).has(at))
@@ -337,8 +337,8 @@ fn Builder.add_term(edit self, term: Term, scope: Scope) -> NodeId {
     }
 
     node: Node = match restriction.condition {
-      :only_in(names) => :filtered(id, Filter { listed: @listed(names) })
-      :not_in(names) => :filtered(id, Filter { listed: @listed(names), is_negated: true })
+      :only_in(members) => :filtered(id, Filter { listed: @listed(members) })
+      :not_in(members) => :filtered(id, Filter { listed: @listed(members), is_negated: true })
       :except(excluded) => :combined(:without, id, @add_operand(excluded, term, scope))
     }
 
@@ -371,12 +371,12 @@ fn Builder.add_operand(edit self, operand: Operand, term: Term, scope: Scope) ->
   }
 }
 
-fn Builder.listed(self, names: [Name]) -> List<Department> {
+fn Builder.listed(self, members: [Member]) -> List<Department> {
   claim if succeeds {
     every point: Point, department: Department {
-      if @agrees(point, department) { result.has(department) == point.is_in(names) }
+      if @agrees(point, department) { result.has(department) == point.is_in(members) }
     }
   }
 
-  names.map(name => @departments.position(name))
+  @directory.reached_by(members).list()
 }

@@ -455,6 +455,7 @@ test "the random statements reach every kind of result" {
     ": \"P&L\" adds",
     "subtracts \"P&L\"",
     "only in \"R&D\"",
+    "only in 009..",
     "not in the chart yet",
     "in the chart: 50 A50",
   ]

@@ -1,7 +1,8 @@
 // What a file means, going by its terms and names as they're written. This is only for claims, and
 // knows nothing of the nodes that a file is turned into.
 import ./coverage { Account }
-import ./syntax { Definition, Equation, File, Name, Operand, Restriction, Term }
+import ./digits { is_number }
+import ./syntax { Definition, Equation, File, Member, Name, Operand, Restriction, Term }
 
 // One account in one department, and a supposed weight for each line there, by its name. The
 // department is none in a file that declares none.
@@ -34,13 +35,30 @@ pub spec fn Point.operand_weight(self, operand: Operand) -> Int {
 
 pub spec fn Point.is_left_out_by(self, restriction: Restriction) -> Bool {
   match restriction.condition {
-    :only_in(names) => not @is_in(names)
-    :not_in(names) => @is_in(names)
+    :only_in(members) => not @is_in(members)
+    :not_in(members) => @is_in(members)
     :except(excluded) => @operand_weight(excluded) != 0
   }
 }
 
-pub spec fn Point.is_in(self, departments: [Name]) -> Bool {
+// A list stands for the set of departments that it reaches.
+pub spec fn Point.is_in(self, members: [Member]) -> Bool {
+  any member in members { @is_reached_by(member) }
+}
+
+pub spec fn Point.is_reached_by(self, member: Member) -> Bool {
+  match member {
+    :name(name) => @department == name.text
+    :range(first, last) => @department is some(name) and is_between(name, first.text, last.text)
+  }
+}
+
+pub spec fn is_between(name: Str, first: Str, last: Str) -> Bool {
+  is_number(name)
+    and value_of_digits(first, 10) <= value_of_digits(name, 10) <= value_of_digits(last, 10)
+}
+
+pub spec fn Point.is_among(self, departments: [Name]) -> Bool {
   any name in departments { @department == name.text }
 }
 
@@ -60,7 +78,7 @@ pub spec fn holds(equation: Equation, file: File) -> Bool {
     is_declared = if file.departments.is_empty() {
       point.department is none
     } else {
-      point.is_in(file.departments)
+      point.is_among(file.departments)
     }
 
     if is_declared and point.solves(file) {

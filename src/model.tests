@@ -19,7 +19,10 @@ pub data Pair { block: Int, department: Int }
 
 pub type Operand = accounts(Int, Int) | line(Int) | group(List<Term>)
 
-pub type Restriction = only_in(List<Int>) | not_in(List<Int>) | except(Operand)
+// An item in a list of departments. A range has its ends as they're written.
+pub type Member = department(Int) | range(Text, Text)
+
+pub type Restriction = only_in(List<Member>) | not_in(List<Member>) | except(Operand)
 
 pub data Term {
   sign: Int,
@@ -35,7 +38,9 @@ pub data Check { left: List<Term>, right: List<Term>, line_number: Int = 0 }
 
 // The names, by position, as they have to be written. Some need their quotes.
 pub const line_names: List<Text> = ["L0", "\"P&L\"", "L2", "\"check\"", "L4"]
-const department_spellings: List<Text> = ["D0", "\"R&D\"", "D2", "\"in\"", "D4", "D5"]
+const department_spellings: List<Text> = ["10", "\"R&D\"", "9", "\"in\"", "010", "D5", "100", "9a"]
+
+const range_ends: List<Text> = ["0", "009", "9", "10", "010", "11", "99", "100", "0200"]
 
 // A line only uses lines at lower positions.
 pub data Sample {
@@ -49,7 +54,7 @@ pub data Sample {
 
 pub fn Sample.new(seed: Int) -> Sample {
   var rng = random.new(u64(seed))
-  var maker = Maker { departments: rng.below(7), used_blocks: blocks.size - rng.below(5), rng }
+  var maker = Maker { departments: rng.below(9), used_blocks: blocks.size - rng.below(5), rng }
   for _ in 0..2 + maker.rng.below(4) { maker.lines.push(maker.formula(2)) }
 
   // The lines, the checks and the departments are written in any order.
@@ -95,13 +100,23 @@ fn Maker.formula(edit self, depth: Int) -> List<Term> {
 fn Maker.term(edit self, depth: Int) -> Term {
   var restrictions = List<Restriction>()
   if @departments > 0 and @rng.below(3) == 0 {
-    listed = List.filled_by(1 + @rng.below(2), _ => @rng.below(@departments))
+    listed = List.filled_by(1 + @rng.below(2), _ => @member())
     restrictions.push(if @rng.below(2) == 0 { :only_in(listed) } else { :not_in(listed) })
   }
 
   for _ in 0..[0, 0, 0, 0, 1, 2][@rng.below(6)] { restrictions.push(:except(@operand(depth))) }
 
   Term { sign: if @rng.below(3) == 0 { -1 } else { 1 }, operand: @operand(depth), restrictions }
+}
+
+fn Maker.member(edit self) -> Member {
+  range =
+    Member.range(range_ends[@rng.below(range_ends.size)], range_ends[@rng.below(range_ends.size)])
+  if List.filled_by(@departments, n => n).any(department => reaches([range], department)) {
+    range
+  } else {
+    :department(@rng.below(@departments))
+  }
 }
 
 fn Maker.operand(edit self, depth: Int) -> Operand {
@@ -171,8 +186,8 @@ fn write_formula(edit text: Text, edit terms: List<Term>) {
       column = text.size - (text.find_last('\n') else panic("each term starts a line"))
       term.restriction_places.push(Place { line_number: text.count("\n") + 1, column })
       match edit restriction {
-        :only_in(listed) => text.add(" in {department_names(listed)}")
-        :not_in(listed) => text.add(" not in {department_names(listed)}")
+        :only_in(listed) => text.add(" in {written(listed)}")
+        :not_in(listed) => text.add(" not in {written(listed)}")
         :except(excluded) => {
           text.add(if text.size % 3 == 0 { " except\n" } else { " except " })
           write_operand(edit text, edit excluded)
@@ -207,6 +222,27 @@ pub fn department_names(departments: [Int]) -> Text {
   departments.map(department => department_spellings[department]).join(", ")
 }
 
+pub fn written(members: [Member]) -> Text {
+  labels = members.map(member => match member {
+    :department(department) => department_spellings[department]
+    :range(first, last) => "{first}..{last}"
+  })
+
+  labels.join(", ")
+}
+
+fn reaches(members: [Member], department: Int) -> Bool {
+  members.any(member => match member {
+    :department(named) => named == department
+    :range(first, last) => {
+      department_spellings[department].to_int() is some(value)
+        and first.to_int() is some(low)
+        and last.to_int() is some(high)
+        and low <= value <= high
+    }
+  })
+}
+
 pub fn Sample.department_count(self) -> Size { max(@declared_departments, 1) }
 
 pub fn Sample.pairs(self) -> List<Pair> {
@@ -232,8 +268,8 @@ fn Sample.admits(self, term: Term, pair: Pair) -> Bool { @first_refusal(term, pa
 // The position of the first of a term's restrictions that leaves this pair out.
 fn Sample.first_refusal(self, term: Term, pair: Pair) -> Int? {
   term.restrictions.find_where(restriction => match restriction {
-    :only_in(listed) => not listed.has(pair.department)
-    :not_in(listed) => listed.has(pair.department)
+    :only_in(listed) => not reaches(listed, pair.department)
+    :not_in(listed) => reaches(listed, pair.department)
     :except(excluded) => @total(excluded, pair) != 0
   })
 }

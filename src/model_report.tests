@@ -118,8 +118,8 @@ fn Mention.row(self, role: Str) -> Text {
 
 fn Mention.barrier_row(self, barrier: Barrier) -> Text {
   how = match @term.restrictions[barrier.restriction] {
-    :only_in(listed) => "only in {department_names(listed)}"
-    :not_in(listed) => "not in {department_names(listed)}"
+    :only_in(listed) => "only in {model.written(listed)}"
+    :not_in(listed) => "not in {model.written(listed)}"
     :except(excluded) => "except {excluded.label()}"
   }
 

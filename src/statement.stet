@@ -1,13 +1,15 @@
 // A statement file as formulas, and what can be asked of it: its differences and its regions.
-part building, proofs/statement
+part building, directory, proofs/statement
 
+import bitset { BitSet }
 import graph
 import scan
 import ./comparison { Difference, Sides, are_disjoint, are_in_order, are_right }
 import ./coverage { Account, Span, max_account }
+import ./digits { is_less, is_number }
 import ./formulas { Department, Filter, Formulas, Node, NodeId }
 import ./meaning { Point, Weight }
-import ./syntax { Definition, Equation, File, Name, Operand, Term, spelled }
+import ./syntax { Definition, Equation, File, Member, Name, Operand, Term, spelled }
 
 pub data Line { name: Text, node: NodeId }
 

@@ -25,6 +25,27 @@ test "a number's leading zeros mean nothing in an account, but they do in a depa
   expect not holds("departments 10, 010  check 1 in 10 = 1 in 010")
 }
 
+test "a range takes the numbered departments by their values, with both its ends" {
+  declared = "departments 16, 15, 010, 100, 9a, \"10\", 5, 4, 00"
+  expect holds("{declared}  check 1 in 5..15 = 1 in 5, 010, 10, 15")
+  expect holds("{declared}  check 1 not in 0..0015, 10..10, 5 = 1 in 16, 100, 9a")
+  expect holds("{declared}  check 1 in 100..199 - 4000 = 1 in 100 - (4000)")
+}
+
+test "a range of departments may have numbers of any length" {
+  huge = "9".repeat(40)
+  declared = "departments {huge}, 1{huge}, 2{huge}, 7"
+  expect holds("{declared}  check 1 in 8..1{huge} = 1 in {huge}, 1{huge}")
+  expect refusal("{declared}\nline A = 1 in 2{huge}..1{huge}")
+    == "2:15: this range ends before it starts"
+}
+
+test "a range has to take a department" {
+  declared = each("", "departments 99, 200, 150a")
+  expect refusal("{declared}\nline A = 1 not in 100..199")
+    == "2:19: there's no department in this range"
+}
+
 test "a line and a department may share a name, and names differ by their case" {
   expect holds("departments A, a  line A = 1 in A  line a = 1 in a  check A + a = 1")
 }
@@ -118,7 +139,7 @@ test "white space and comments change nothing, unless they make a dash look like
 const all_the_syntax = """
   departments A, 20 # two
   line "B c" = -1..5 not in A except (2 in 20)
-  check ("B c" + 7) in A, 20 = 3
+  check ("B c" + 7) in A, 20, 1..30 = 3
   """
 
 test "a damaged file is checked or refused, with no panic" {

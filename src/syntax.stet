@@ -3,8 +3,19 @@
 import scan { Scanner }
 import unicode
 import ./coverage { Account, Range }
+import ./digits { is_less, is_number }
 
 pub data Name { text: Text, offset: Size }
+
+// An item in a list of departments.
+pub type Member = name(Name) | range(first: Name, last: Name)
+
+fn Member.label(self) -> Text {
+  match self {
+    :name(name) => spelled(name.text)
+    :range(first, last) => "{first.text}..{last.text}"
+  }
+}
 
 pub type Operand = accounts(Range) | line(Name) | group(List<Term>)
 
@@ -20,17 +31,17 @@ pub fn Operand.label(self) -> Text? {
 // A filter or an exclusion.
 pub data Restriction { offset: Size, condition: Condition }
 
-pub type Condition = only_in(List<Name>) | not_in(List<Name>) | except(Operand)
+pub type Condition = only_in(List<Member>) | not_in(List<Member>) | except(Operand)
 
 pub fn Condition.label(self) -> Text {
   match self {
-    :only_in(names) => "only in {listed(names)}"
-    :not_in(names) => "not in {listed(names)}"
+    :only_in(members) => "only in {listed(members)}"
+    :not_in(members) => "not in {listed(members)}"
     :except(excluded) => "except {excluded.label() else "(...)"}"
   }
 }
 
-fn listed(names: [Name]) -> Text { names.map(name => spelled(name.text)).join(", ") }
+fn listed(members: [Member]) -> Text { members.map(member => member.label()).join(", ") }
 
 pub data Term {
   offset: Size,
@@ -138,10 +149,10 @@ fn parse_restrictions(edit input: Scanner) -> List<Restriction> {
   var restrictions = List<Restriction>()
   var offset = token_offset(edit input)
   if eat_keyword(edit input, "in") {
-    restrictions.push(Restriction { offset, condition: :only_in(parse_departments(edit input)) })
+    restrictions.push(Restriction { offset, condition: :only_in(parse_members(edit input)) })
   } else if eat_keyword(edit input, "not") {
     if not eat_keyword(edit input, "in") { fail input.error("expected `in`") }
-    restrictions.push(Restriction { offset, condition: :not_in(parse_departments(edit input)) })
+    restrictions.push(Restriction { offset, condition: :not_in(parse_members(edit input)) })
   }
 
   loop {
@@ -170,13 +181,13 @@ fn parse_operand(edit input: Scanner) -> Operand {
   }
 }
 
+const backward_range = "this range ends before it starts"
+
 fn parse_range(edit input: Scanner) -> Range {
   offset = token_offset(edit input)
   first = parse_account(edit input)
   last = if input.eat_token("..") { parse_account(edit input, ends_range: true) } else { first }
-  if first > last {
-    fail input.error_at(offset, "this range ends before it starts")
-  }
+  if first > last { fail input.error_at(offset, backward_range) }
 
   Range { first, last }
 }
@@ -194,8 +205,34 @@ fn parse_departments(edit input: Scanner) -> List<Name> {
   var names = List<Name>()
   loop {
     names.push(parse_name(edit input, "a department"))
+    offset = token_offset(edit input)
+    if input.eat("..") { fail input.error_at(offset, "`departments` takes no ranges") }
     if not input.eat_token(",") { return names }
   }
+}
+
+fn parse_members(edit input: Scanner) -> List<Member> {
+  var members = List<Member>()
+  loop {
+    members.push(parse_member(edit input))
+    if not input.eat_token(",") { return members }
+  }
+}
+
+const expected_end = "a range of departments needs an unquoted number at each end"
+
+fn parse_member(edit input: Scanner) -> Member {
+  first = parse_name(edit input, "a department")
+  if not input.eat_token("..") { return :name(first) }
+
+  is_quoted = input.text[first.offset] == '"'
+  if is_quoted or not is_number(first.text) { fail input.error_at(first.offset, expected_end) }
+
+  last = eat_word(edit input, ends_range: true)
+  if not is_number(last.text) { fail input.error_at(last.offset, expected_end) }
+  if is_less(last.text, first.text) { fail input.error_at(first.offset, backward_range) }
+
+  :range(first, last)
 }
 
 fn parse_name(edit input: Scanner, wanted: Str) -> Name {
@@ -242,12 +279,6 @@ fn refuse_dash_after(input: Scanner, first: Str, ends_range: Bool) {
   }
 }
 
-// Compares two numbers by their digits, since a department's may be too long for an Int.
-fn is_less(first: Str, second: Str) -> Bool {
-  width = max(first.size, second.size)
-  first.pad_start(width, '0') < second.pad_start(width, '0')
-}
-
 fn eat_keyword(edit input: Scanner, keyword: Str) -> Bool {
   _ = input.skip_to_token()
   next_word(input) == keyword and input.eat(keyword)
@@ -265,7 +296,3 @@ fn token_offset(edit input: Scanner) -> Size {
 }
 
 fn is_word_char(char: Char) -> Bool { unicode.is_letter(char) or char.is_digit() or char == '_' }
-
-fn is_number(word: Str) -> Bool {
-  not word.is_empty() and word.bytes.all(byte => byte.is_digit())
-}

@@ -15,8 +15,8 @@ test "a formula may run over several lines, with comments" {
   expect terms.map(term => term.is_subtracted) == [false, true]
   expect terms[0].operand == :accounts(Range { first: 10, last: 19 })
   expect terms[1].operand is :line(name) and name.text == "Rückgaben"
-  expect terms[1].restrictions[0].condition is :only_in(names)
-    and names.map(each_name => each_name.text) == ["Sales", "200"]
+  expect terms[1].restrictions[0].condition is :only_in(members)
+    and members.map(member => member.label()) == ["Sales", "200"]
   expect terms[1].restrictions[1].condition == :except(:accounts(Range { first: 15, last: 15 }))
 }
 
@@ -52,7 +52,18 @@ const neighbors: List<(Text, Int?)> = [
 const gaps: List<Text> = ["", " ", "\t ", "\n", " # - 99..\r\n "]
 
 test "a dash is refused just where it could be meant as a range, and otherwise subtracts" {
-  lead = each("", "-", "A + ", "A except ", "A in ", "A not in B, ", "0..", "A except 0 ..\n")
+  lead = each(
+    "",
+    "-",
+    "A + ",
+    "A except ",
+    "A in ",
+    "A not in B, ",
+    "0..",
+    "A except 0 ..\n",
+    "A in 0..",
+    "A not in B, 0 ..\n",
+  )
   tail = each("", " in B", " except 0..99", "..99", " # end\n.. 99")
   is_first_an_end = lead.contains("..")
   is_second_an_end = tail.contains("..") and not tail.contains("except")
@@ -86,6 +97,14 @@ test "a department's number is compared by its value, however long it is" {
   expect refusal("line A = 1 in {huge} - 5") == "accepted"
   expect refusal("line A = 1 in {"0".repeat(40)}4 - 5") == "1:57: {dash_advice}"
   expect refusal("line A = 1 in {huge} - 1{huge}") == "1:56: {dash_advice}"
+}
+
+test "a range of departments has two unquoted numbers, in order, and declares nothing" {
+  expect refusal("line A = 1 in B, 10..009") == "1:18: this range ends before it starts"
+  expect refusal("line A = 1 in 010..10, 9..010") == "accepted"
+  expect refusal("line A = 1 in {each("\"1\"", "B", "1a")}..9") == "1:15: {expected_end}"
+  expect refusal("line A = 1 in 1..{each("\"9\"", "B", "9a", "")}") == "1:18: {expected_end}"
+  expect refusal("departments A, 100..199") == "1:19: `departments` takes no ranges"
 }
 
 test "a check can't hide in a comment, after what only looks like a line break" {

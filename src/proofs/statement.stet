@@ -66,7 +66,7 @@ proof fn Statement.holds_as_written(self, file: File, at: Size) {
 
   prove if @holds(@checks[at]) { meaning.holds(file.equations[at], file) } by {
     prove every point: Point {
-      if point.is_in(file.departments) {
+      if point.is_among(file.departments) {
         any department: Department { @places(point, department) }
       }
     }

@@ -57,6 +57,7 @@ spec fn are_positions(positions: Map<Text, Size>, declared: [Name]) -> Bool {
 }
 
 fn Names.new(text: Str, kind: Str, declared: [Name]) -> Names {
+  from text, kind
   claim if succeeds { are_positions(result.positions, declared) }
 
   var positions = Map<Text, Size>()
@@ -133,7 +134,8 @@ fn Builder.add_lines(edit self, definitions: [Definition]) {
     }
   }
 
-  order = @subtotals_first(definitions)
+  used = definitions.map(definition => @lines_used(definition.terms))
+  order = dependencies_first(@text, definitions.map(definition => definition.name), used)
   for done, position in order {
     invariant every earlier in order[..done] { @line_nodes.has(earlier) }
     invariant every point: Point, department: Department {
@@ -209,18 +211,18 @@ fn Builder.add_checks(edit self, equations: [Equation]) -> List<Check> {
   checks
 }
 
-fn Builder.subtotals_first(self, definitions: [Definition]) -> List<u32> {
+// Orders lines or groups, given the positions of those that each one uses.
+fn dependencies_first(text: Str, defined: [Name], used: [List<Int>]) -> List<u32> {
   claim if succeeds {
-    every position in 0..definitions.size {
+    every position in 0..used.size {
       any listed in result { listed == position }
     }
   }
 
-  used = definitions.map(definition => @lines_used(definition.terms))
   graph.Graph.of_lists(used).reverse_toposort() catch cycle {
-    first = definitions[cycle.nodes[0]].name
-    names = cycle.nodes.map(position => spelled(definitions[position].name.text))
-    fail mistake(@text, first, "{names[0]} depends on itself: {names.join(" > ")} > {names[0]}")
+    first = defined[cycle.nodes[0]]
+    names = cycle.nodes.map(position => spelled(defined[position].text))
+    fail mistake(text, first, "{names[0]} depends on itself: {names.join(" > ")} > {names[0]}")
   }
 }
 

@@ -293,10 +293,11 @@ test "a file that can't be checked never passes" with scenarios {
 
 test "a mistake in any term of a random statement is refused, with its place" with scenarios {
   sample = Sample.new(each(0..12))
+  listable = if sample.groups.is_empty() { "department" } else { "department or group" }
   (mistake, column, message) = each(
     ("+ Unknown", 3, "there's no line named Unknown"),
     ("+ 1 except Unknown", 12, "there's no line named Unknown"),
-    ("+ 1 not in Unknown", 12, "there's no department named Unknown"),
+    ("+ 1 not in Unknown", 12, "there's no {listable} named Unknown"),
     ("+ 2..1", 3, "this range ends before it starts"),
     ("+ 1-2", 4, dash_advice),
     ("+ 1 - 2", 5, dash_advice),
@@ -456,6 +457,8 @@ test "the random statements reach every kind of result" {
     "subtracts \"P&L\"",
     "only in \"R&D\"",
     "only in 009..",
+    "only in \"P&L\"",
+    "not in group",
     "not in the chart yet",
     "in the chart: 50 A50",
   ]

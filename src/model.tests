@@ -20,7 +20,9 @@ pub data Pair { block: Int, department: Int }
 pub type Operand = accounts(Int, Int) | line(Int) | group(List<Term>)
 
 // An item in a list of departments. A range has its ends as they're written.
-pub type Member = department(Int) | range(Text, Text)
+pub type Member = department(Int) | range(Text, Text) | group(Group)
+
+pub data Group { name: Text, members: List<Member> }
 
 pub type Restriction = only_in(List<Member>) | not_in(List<Member>) | except(Operand)
 
@@ -39,6 +41,7 @@ pub data Check { left: List<Term>, right: List<Term>, line_number: Int = 0 }
 // The names, by position, as they have to be written. Some need their quotes.
 pub const line_names: List<Text> = ["L0", "\"P&L\"", "L2", "\"check\"", "L4"]
 const department_spellings: List<Text> = ["10", "\"R&D\"", "9", "\"in\"", "010", "D5", "100", "9a"]
+const group_names: List<Text> = ["G0", "\"P&L\"", "group", "G3", "\"not\""]
 
 const range_ends: List<Text> = ["0", "009", "9", "10", "010", "11", "99", "100", "0200"]
 
@@ -47,6 +50,7 @@ pub data Sample {
   declared_departments: Size,
   lines: List<List<Term>>,
   checks: List<Check> = [],  // in the order of the text
+  groups: List<Group> = [],  // in the order of the text
   line_order: List<Int> = [],
   text: Text = "",
   chart: List<Int>? = none,  // its accounts, in any order. Account n is named An.
@@ -55,12 +59,22 @@ pub data Sample {
 pub fn Sample.new(seed: Int) -> Sample {
   var rng = random.new(u64(seed))
   var maker = Maker { departments: rng.below(9), used_blocks: blocks.size - rng.below(5), rng }
+  if maker.departments > 0 {
+    for name in group_names[..maker.rng.below(group_names.size + 1)] {
+      maker.groups.push(Group {
+        name,
+        members: List.filled_by(1 + maker.rng.below(3), _ => maker.member()),
+      })
+    }
+  }
+
   for _ in 0..2 + maker.rng.below(4) { maker.lines.push(maker.formula(2)) }
 
-  // The lines, the checks and the departments are written in any order.
+  // The lines, the checks, the groups and the departments are written in any order.
   var parts = List.filled_by(maker.lines.size, line => Part.line(line))
   for _ in 0..1 + maker.rng.below(3) { parts.push(:check(maker.check())) }
   if maker.departments > 0 { parts.push(:departments) }
+  for group in maker.groups { parts.push(:group(group)) }
   maker.rng.shuffle(edit parts)
 
   var sample = Sample { declared_departments: maker.departments, lines: maker.lines }
@@ -73,6 +87,7 @@ type Maker {
   rng: random.Rng,
   departments: Size,
   used_blocks: Size,  // the rest stand for the accounts that no formula names
+  groups: List<Group> = [],
   lines: List<List<Term>> = [],
 }
 
@@ -110,6 +125,10 @@ fn Maker.term(edit self, depth: Int) -> Term {
 }
 
 fn Maker.member(edit self) -> Member {
+  if not @groups.is_empty() and @rng.below(3) == 0 {
+    return :group(@groups[@rng.below(@groups.size)])
+  }
+
   range =
     Member.range(range_ends[@rng.below(range_ends.size)], range_ends[@rng.below(range_ends.size)])
   if List.filled_by(@departments, n => n).any(department => reaches([range], department)) {
@@ -148,12 +167,16 @@ pub fn lone_operand(terms: [Term]) -> Operand? {
   }
 }
 
-type Part = departments | line(Int) | check(Check)
+type Part = departments | group(Group) | line(Int) | check(Check)
 
 fn Sample.write(edit self, part: Part) {
   match part {
     :departments => {
       @text.add("departments {department_names(List.filled_by(@declared_departments, n => n))}")
+    }
+    :group(group) => {
+      @text.add("group {group.name} = {written(group.members)}")
+      @groups.push(group)
     }
     :line(line) => {
       @text.add("line {line_names[line]} =")
@@ -226,6 +249,7 @@ pub fn written(members: [Member]) -> Text {
   labels = members.map(member => match member {
     :department(department) => department_spellings[department]
     :range(first, last) => "{first}..{last}"
+    :group(group) => group.name
   })
 
   labels.join(", ")
@@ -234,6 +258,7 @@ pub fn written(members: [Member]) -> Text {
 fn reaches(members: [Member], department: Int) -> Bool {
   members.any(member => match member {
     :department(named) => named == department
+    :group(group) => reaches(group.members, department)
     :range(first, last) => {
       department_spellings[department].to_int() is some(value)
         and first.to_int() is some(low)

@@ -9,7 +9,9 @@ import ./coverage { Account, Span, max_account }
 import ./digits { is_less, is_number }
 import ./formulas { Department, Filter, Formulas, Node, NodeId }
 import ./meaning { Point, Weight }
-import ./syntax { Definition, Equation, File, Member, Name, Operand, Term, spelled }
+import ./syntax {
+  Definition, Equation, File, GroupDefinition, Member, Name, Operand, Term, spelled,
+}
 
 pub data Line { name: Text, node: NodeId }
 

@@ -68,6 +68,46 @@ test "a line can't depend on itself" {
     == "1:6: A depends on itself: A > B > C > A"
 }
 
+test "groups overlap and nest in any order, and a department that's reached twice counts once" {
+  declared =
+    "group All = East, West, A  group East = A, B  group West = B, 1..9  departments A, B, 5, C"
+  expect holds("check 1 in All, East = 1 in A, B, 5  {declared}")
+  expect holds("check 1 not in All = 1 in C  {declared}")
+  expect holds("check 1 in East + 1 in West = 1 in All + 1 in B  {declared}")
+}
+
+test "`group` is still a name, and a group may have a line's name" {
+  expect holds("departments A, group  line group = 1 in group  check 1 not in A = group")
+  expect holds("departments A, B  line group = 1 in group  group group = A  check group = 1 in A")
+  expect holds("departments A, group  group groups = group  check 1 in groups = 1 not in A")
+}
+
+test "a mistake in a group is refused with its place, though nothing uses the group" {
+  (group, message) = each(
+    ("group 7 = A", "2:7: a group's name can't be a number"),
+    ("group \"7\" = A", "2:7: a group's name can't be a number"),
+    ("group in = A", "2:7: expected the group's name"),
+    ("group B = A", "2:7: there's already a department named B"),
+    ("group G = A  group \"G\" = A", "2:20: there's already a group named G"),
+    ("group G = A, g", "2:14: there's no department or group named g"),
+    ("group G = A, L", "2:14: there's no department or group named L"),
+    ("group G = 05", "2:11: there's no department or group named 05"),
+    ("group G = A  line M = G", "2:23: there's no line named G"),
+    ("group G = A, 9..1", "2:14: this range ends before it starts"),
+    ("group G = A, 6..9", "2:14: there's no department in this range"),
+    ("group G =", "3:1: expected a department"),
+    ("group G = A, G", "2:7: G depends on itself: G > G"),
+    ("group F = G  group G = H  group H = A, G", "2:20: G depends on itself: G > H > G"),
+  )
+  expect refusal("departments A, 5  line L = 1\n{group}\ndepartments B") == message
+}
+
+test "a group that's reached by 2^100 routes is worked out once" {
+  var text = "departments A, B  check 1 in G100 = 1 in A  group G0 = A\n"
+  for level in 1..=100 { text.add("group G{level} = G{level - 1}, G{level - 1}\n") }
+  expect holds(text)
+}
+
 // The two weights of each region that has this pair.
 fn weights_at(regions: [Difference], account: Account, department: Department) -> List<(Int, Int)> {
   regions
@@ -139,7 +179,8 @@ test "white space and comments change nothing, unless they make a dash look like
 const all_the_syntax = """
   departments A, 20 # two
   line "B c" = -1..5 not in A except (2 in 20)
-  check ("B c" + 7) in A, 20, 1..30 = 3
+  group G = A, 2..20
+  check ("B c" + 7) in A, 20, 1..30, G = 3
   """
 
 test "a damaged file is checked or refused, with no panic" {

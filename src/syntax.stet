@@ -7,7 +7,7 @@ import ./digits { is_less, is_number }
 
 pub data Name { text: Text, offset: Size }
 
-// An item in a list of departments.
+// An item in a list of departments. A name is a department's or a group's.
 pub type Member = name(Name) | range(first: Name, last: Name)
 
 fn Member.label(self) -> Text {
@@ -52,14 +52,18 @@ pub data Term {
 
 pub data Definition { name: Name, terms: List<Term> }
 
+pub data GroupDefinition { name: Name, members: List<Member> }
+
 pub data Equation { offset: Size, left: List<Term>, right: List<Term> }
 
 pub data File {
   departments: List<Name> = [],
+  groups: List<GroupDefinition> = [],
   definitions: List<Definition> = [],
   equations: List<Equation> = [],
 }
 
+// `group` isn't reserved. It only starts a declaration where no name could stand.
 const keywords: List<Text> = ["departments", "line", "check", "in", "not", "except"]
 
 pub fn parse(text: Str) -> File {
@@ -108,21 +112,32 @@ fn parse_declaration(edit input: Scanner, edit file: File) {
   offset = input.offset()
   if eat_keyword(edit input, "departments") {
     file.departments.append(parse_departments(edit input))
+  } else if eat_keyword(edit input, "group") {
+    name = parse_defined_name(edit input, "group")
+    file.groups.push(GroupDefinition { name, members: parse_members(edit input) })
   } else if eat_keyword(edit input, "line") {
-    name = parse_name(edit input, "the line's name")
-    if is_number(name.text) {
-      fail input.error_at(name.offset, "a line's name can't be a number")
-    }
-
-    input.expect_token("=")
+    name = parse_defined_name(edit input, "line")
     file.definitions.push(Definition { name, terms: parse_formula(edit input) })
   } else if eat_keyword(edit input, "check") {
     left = parse_formula(edit input)
     input.expect_token("=")
     file.equations.push(Equation { offset, left, right: parse_formula(edit input) })
   } else {
-    fail input.error("expected `departments`, `line` or `check`, or an operator before this")
+    fail input.error(
+      "expected `departments`, `group`, `line` or `check`, or an operator before this"
+    )
   }
+}
+
+// Parses the name of a line or a group, and the `=` after it.
+fn parse_defined_name(edit input: Scanner, kind: Str) -> Name {
+  name = parse_name(edit input, "the {kind}'s name")
+  if is_number(name.text) {
+    fail input.error_at(name.offset, "a {kind}'s name can't be a number")
+  }
+
+  input.expect_token("=")
+  name
 }
 
 fn parse_formula(edit input: Scanner) -> List<Term> {

@@ -20,6 +20,7 @@ fn build(text: Str, file: File) -> Statement {
   spec built = builder
   loaded = Statement {
     departments: builder.directory.departments.positions.keys(),
+    groups: Groups.new(builder.directory.all_groups()),
     lines: builder.lines.positions.map((name, at) => Line { name, node: builder.line_nodes[at] }),
     checks,
     formulas: builder.formulas,

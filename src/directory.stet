@@ -64,6 +64,10 @@ fn Directory.groups_used(self, members: [Member]) -> List<Int> {
   used
 }
 
+fn Directory.all_groups(self) -> List<Group> {
+  @groups.positions.map((name, position) => Group { name, departments: @by_group[position] })
+}
+
 fn Directory.reached_by(self, members: [Member]) -> BitSet {
   var reached = BitSet.new()
   for member in members {

@@ -279,6 +279,126 @@ test "expand shows the weights of all lines, or of those named" with scenarios {
   expect_run(arguments, text, CommandResult { stdout })
 }
 
+test "expand names a region's departments by their groups" with scenarios {
+  text = """
+    departments 100, 110, 120, 200, 210, Online, HQ, IT
+    line Production = 6000..6999 in Plants
+    line Selling = 6000..6999 in "Sales channels"
+    line Admin = 6000..6999 not in Operations
+    line Freight = 5100 in Operations, Plants, 110
+    line Rent = 6400 in HQ, 110..299
+    line Plants = 5000 in 100..199 - 4000
+    group Operations = Plants, "Sales channels"
+    group Plants = 100..199
+    group "Sales channels" = 200..299, Online
+    """
+  stdout = """
+    Production
+      +1 accounts 6000..6999 in Plants
+    Selling
+      +1 accounts 6000..6999 in "Sales channels"
+    Admin
+      +1 accounts 6000..6999 in HQ, IT
+    Freight
+      +1 account 5100 in Operations
+    Rent
+      +1 account 6400 in 110, 120, 200, 210, HQ
+    Plants
+      -1 account 4000 in every department
+      +1 account 5000 in Plants
+
+    """
+  expect_run("expand in", text, CommandResult { stdout })
+}
+
+test "overlapping groups count once in one list, and twice in two terms" with scenarios {
+  text = """
+    departments 100, 110, 200, 210, HQ
+    group Plants = 100..199
+    group East = 110, 200
+    line Either = 6000 in Plants, East
+    line Both = 6000 in Plants
+      + 6000 in East
+    check Either = 6000 not in 210, HQ
+    check Both = Either
+    """
+  stdout = """
+    in:7: equal: Either and the right side
+    in:8: NOT EQUAL: Both and Either
+
+      Double counting: account 6000 in 110
+        Both has weight +2
+          in:5: Both adds 6000
+          in:6: Both adds 6000
+        Either has weight +1
+          in:4: Either adds 6000
+
+    2 checks: 1 equal, 1 not equal
+
+    """
+  expect_run("check in", text, CommandResult { exit_code: 1, stdout })
+}
+
+test "a `kept out` row gives a list's groups and ranges as they're written" with scenarios {
+  text = """
+    departments 010, 020, 100, 110, HR, IT
+    group Plants = 100..199
+    group "Head office" = IT, HR
+    line Direct = 6000..6999 in Plants, 001 .. 099
+    line Admin = 6000..6799 in "Head office"
+    line Costs = Direct + Admin
+    check Costs = 6000..6999
+    """
+  stdout = """
+    in:7: NOT EQUAL: Costs and 6000..6999
+
+      Omission: accounts 6800..6999 in "Head office"
+        in the chart: 6800 Rent
+        Costs has weight 0
+          in:4: kept out: Direct takes 6000..6999 only in Plants, 001..099
+        6000..6999 has weight +1
+          in:7: the right side adds 6000..6999
+
+    1 check: 0 equal, 1 not equal
+
+    """
+  accounts = "account,name\n6000,Salaries\n6800,Rent\n"
+  scenarios.run(main, autostart: false, files: [("in", text), ("chart", accounts)], () => {
+    expect run_command("check in --chart chart") == CommandResult { exit_code: 1, stdout }
+  })
+}
+
+test "a list is shortened by the largest groups first, and by the earlier of two that tie"
+    with scenarios {
+  text = """
+    departments A, B, C, D, E, F, G, H, I
+    group Pair = B, A
+    group Twin = A, B
+    group Trio = E, D, B
+    group One = C
+    group Tail = H, I
+    line Tie = 1 in Twin, One
+    line Largest = 2 in Pair, Trio, C
+    line But = 3 not in Tail
+    line Short = 4 not in F, G
+    line All = 5 in Pair, Trio, One, Tail, F, G
+    """
+  stdout = """
+    Tie
+      +1 account 1 in Pair, C
+    Largest
+      +1 account 2 in A, Trio, C
+    But
+      +1 account 3 in every department but Tail
+    Short
+      +1 account 4 in A, Trio, C, Tail
+    All
+      +1 account 5 in every department
+
+    """
+  expect_run("expand in", text, CommandResult { stdout })
+}
+
 test "a file that can't be checked never passes" with scenarios {
   (arguments, text, message) = each(
     ("check other", "", "other: no such file or folder"),
@@ -435,6 +555,42 @@ test "they're what the model says for any seed" (seed: u32) with scenarios {
   expect_as_modeled(Sample.new(seed))
 }
 
+// This needs no model of the shortening, so it would catch a mistake that the model shares.
+test "a region's names stand for just its departments, once each, whatever the groups" (
+  group_masks: List<u8>,
+  region_mask: u8,
+) with scenarios {
+  var text = "departments {names_in(255).join(", ")}, Always, Never\n"
+  var meanings = Map<Text, List<Text>>()
+  for at, mask in group_masks {
+    // Few groups would fit by chance, so each also comes cut to the region, and to the rest.
+    for cut, kept in [255, region_mask, ~region_mask] {
+      members = names_in(mask & kept)
+      if not members.is_empty() { meanings["G{at}_{cut}"] = members }
+    }
+  }
+
+  for name, members in meanings { text.add("group {name} = {members.join(", ")}\n") }
+  inside = names_in(region_mask) + ["Always"]
+  outside = names_in(~region_mask) + ["Never"]
+  text.add("line L = 1 in {inside.join(", ")}")
+  scenarios.run(main, autostart: false, files: [("in", text)], () => {
+    stdout = run_command("expand in").stdout
+    printed = stdout.trim_prefix("L\n  +1 account 1 in ").trim_suffix("\n")
+    names = printed.trim_prefix("every department but ")
+    var meant = List<Text>()
+    for name in names.split_text(", ") {
+      if meanings.get(name) is some(members) { meant.extend(members) } else { meant.push(name) }
+    }
+
+    expect meant.sorted() == if names == printed { inside.sorted() } else { outside.sorted() }
+  })
+}
+
+fn names_in(mask: u8) -> List<Text> {
+  List.filled_by(8, bit => bit).filter(bit => ((mask >> bit) & 1) == 1).map(bit => "D{bit}")
+}
+
 // A change to the generator could otherwise empty the tests that use it, and they'd still pass.
 test "the random statements reach every kind of result" {
   samples = List.filled_by(300, seed => Sample.new(seed))
@@ -463,4 +619,12 @@ test "the random statements reach every kind of result" {
     "in the chart: 50 A50",
   ]
   expect wanted.filter(words => reports.count(text => text.contains(words)) < 5) == []
+
+  for lead in ["account 0 in", "every department but"] {
+    shortened = List.filled_by(samples.size, at => {
+      samples[at].groups.any(group => reports[at].contains("{lead} {group.name}"))
+    })
+
+    expect shortened.count(is_shortened => is_shortened) >= 5
+  }
 }

@@ -268,6 +268,10 @@ fn reaches(members: [Member], department: Int) -> Bool {
   })
 }
 
+pub fn Sample.departments_in(self, group: Group) -> List<Int> {
+  List.filled_by(@declared_departments, n => n).filter(n => reaches(group.members, n))
+}
+
 pub fn Sample.department_count(self) -> Size { max(@declared_departments, 1) }
 
 pub fn Sample.pairs(self) -> List<Pair> {

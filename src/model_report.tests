@@ -99,13 +99,34 @@ fn place(sample: Sample, region: Region) -> Text {
 
   others =
     List.filled_by(sample.declared_departments, n => n).filter(n => not region.departments.has(n))
+  (own_names, other_names) = (shortened(sample, region.departments), shortened(sample, others))
   if others.is_empty() {
     "{accounts} in every department"
-  } else if region.departments.size > 3 * others.size {
-    "{accounts} in every department but {department_names(others)}"
+  } else if own_names.size > 3 * other_names.size {
+    "{accounts} in every department but {other_names.join(", ")}"
   } else {
-    "{accounts} in {department_names(region.departments)}"
+    "{accounts} in {own_names.join(", ")}"
   }
+}
+
+fn shortened(sample: Sample, listed: [Int]) -> List<Text> {
+  var names: List<Text?> = listed.map(department => department_names([department]))
+  var used = List<Int>()
+  for size in reverse 2..listed.size + 1 {
+    for group in sample.groups {
+      members = sample.departments_in(group)
+      if members.size != size or members.any(n => not listed.has(n) or used.has(n)) { continue }
+
+      for at, department in listed {
+        if members.has(department) { names[at] = none }
+        if department == members[0] { names[at] = group.name }
+      }
+
+      used.extend(members)
+    }
+  }
+
+  names.filter_map(name => name)
 }
 
 // A term, the line or side that it's written in, and its sign there, counting any parentheses.

@@ -1,10 +1,12 @@
 // Words the results for people.
+import bitset { BitSet }
 import printf
 import ./chart { Chart }
 import ./comparison { Difference, are_right }
 import ./coverage { Range }
 import ./findings { Causes, Finding, are_explained }
 import ./formulas { Department, NodeId }
+import ./grouping { Entry }
 import ./statement { Check, Line, Statement }
 import ./syntax { spelled }
 
@@ -106,22 +108,24 @@ fn Report.region(self, difference: Difference) -> Text {
   "{accounts} in {@departments(difference.departments)}"
 }
 
-// Names these departments, or the others if there are far fewer of those.
+// Names these departments, or the others if those take far fewer names.
 fn Report.departments(self, departments: [Department]) -> Text {
   count = @statement.department_count()
   if departments.size == count { return "every department" }
 
-  chosen = Set.of(departments)
-  var names = List<Text>(), others = List<Text>()
-  for department, name in @statement.departments {
-    if chosen.has(department) { names.push(spelled(name)) } else { others.push(spelled(name)) }
-  }
+  chosen = BitSet.of(departments)
+  own = @statement.groups.shorten(chosen)
+  others = @statement.groups.shorten(chosen.complement(count))
+  if own.size > 3 * others.size { "every department but {@names(others)}" } else { @names(own) }
+}
 
-  if names.size > 3 * others.size {
-    "every department but {others.join(", ")}"
-  } else {
-    names.join(", ")
-  }
+fn Report.names(self, entries: [Entry]) -> Text {
+  names = entries.map(entry => match entry.group {
+    some(position) => spelled(@statement.groups.all[position].name)
+    none => spelled(@statement.departments[entry.department])
+  })
+
+  names.join(", ")
 }
 
 fn Report.place(self, line_number: Int) -> Text { "{@file_name}:{line_number}" }

@@ -8,6 +8,7 @@ import ./comparison { Difference, Sides, are_disjoint, are_in_order, are_right }
 import ./coverage { Account, Span, max_account }
 import ./digits { is_less, is_number }
 import ./formulas { Department, Filter, Formulas, Node, NodeId }
+import ./grouping { Group, Groups }
 import ./meaning { Point, Weight }
 import ./syntax {
   Definition, Equation, File, GroupDefinition, Member, Name, Operand, Term, spelled,
@@ -23,6 +24,7 @@ pub data Origin { offset: Size, line_number: Int, description: Text? }
 
 pub data Statement {
   departments: List<Text>,
+  groups: Groups,
   lines: List<Line>,
   checks: List<Check>,
   formulas: Formulas,

@@ -20,6 +20,12 @@ pub fn Groups.new(take all: List<Group>) -> Groups {
   Groups { all, by_preference }
 }
 
+pub fn Groups.ungrouped(self, department_count: Size) -> BitSet {
+  var departments = BitSet.new().complement(department_count)
+  for group in @all { departments.remove_all(group.departments) }
+  departments
+}
+
 // One name in a shortened list: a department's, or that of the group which stands in its place.
 pub data Entry { department: Department, group: Size? = none }
 

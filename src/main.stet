@@ -14,10 +14,24 @@ import ./syntax { spelled }
 const byte_order_mark = "\u{FEFF}"
 
 // Checks that a financial statement's definitions count every account once.
+//
+// The list after `in` or `not in`, or in a group, may mix departments, groups and ranges:
+//
+//     departments 100, 110, 200, 210, Online, HQ
+//     group Plants = 100..199
+//     group Operations = Plants, 200..299, Online
+//     line Admin = 6000..6999 not in Operations
+//
+// A range takes the declared departments whose numbers lie in it, ends included, and has to take
+// one. Groups may overlap, nest and be defined anywhere, but can't contain themselves. A group's
+// name can't be a number, a department's or another group's. In a region, reports put groups in
+// place of their departments, largest first. A `kept out` row gives a list as it's written.
+//
 type Command =
   // prove the file's checks, or show the accounts that differ
   | check(file: cli.File, CheckOptions)
   | expand(file: cli.File, lines: List<Text>)  // show the weights of some lines, or of all
+  | groups(file: cli.File)  // show each group's departments, and those in no group
 
 data CheckOptions {
   chart: cli.File?,  // name accounts from a CSV file with the columns account and name
@@ -79,6 +93,7 @@ fn run(command: Command) -> Exit {
   match command {
     :check(file, options) => run_checks(file, options)
     :expand(file, names) => expand_lines(file, names)
+    :groups(file) => list_groups(file)
   }
 }
 
@@ -121,6 +136,11 @@ fn expand_lines(file: cli.File, names: [Text]) -> Exit {
   lines = if names.is_empty() { loaded.lines } else { named }
   regions = loaded.regions(lines) catch e { fail overflow(file, loaded, e) }
   print(Report { file_name: shown(file), statement: loaded }.of_lines(lines, regions))
+  :success
+}
+
+fn list_groups(file: cli.File) -> Exit {
+  print(Report { file_name: shown(file), statement: read_statement(file) }.of_groups())
   :success
 }
 

@@ -399,6 +399,52 @@ test "a list is shortened by the largest groups first, and by the earlier of two
   expect_run("expand in", text, CommandResult { stdout })
 }
 
+test "groups lists each group's departments, and then those that are in none" with scenarios {
+  text = """
+    group "All sites" = group, Low, 10
+    departments 15, 010, group, 100, 9a
+    group Low = 5..15
+    departments 10, "Any new", 5, 16
+    """
+  stdout = """
+    "All sites": 15, 010, group, 10, 5
+    Low: 15, 010, 10, 5
+    in no group: 100, 9a, "Any new", 16
+
+    """
+  expect_run("groups in", text, CommandResult { stdout })
+}
+
+test "groups has no row that would be empty" with scenarios {
+  (text, stdout) = each(
+    ("", ""),
+    ("check 1 = 2", ""),
+    ("departments B, A", "in no group: B, A\n"),
+    ("departments B, A  group G = A, B", "G: B, A\n"),
+  )
+  expect_run("groups in", text, CommandResult { stdout })
+}
+
+test "every command refuses a mistake in a group, a line or a check" with scenarios {
+  (text, message) = each(
+    (
+      "departments 100, 110, HQ\ngroup Stores = HQ, 200..299\ncheck 1..9 = 1..9\n",
+      "2:20: there's no department in this range",
+    ),
+    (
+      "departments A, B\ngroup East = A, West\ngroup West = B, East\n",
+      "2:7: East depends on itself: East > West > East",
+    ),
+    (
+      "group Sales = East, West\ndepartments East, West, Sales\nline Revenue = 4000..4999 in Sales\n",
+      "1:7: there's already a department named Sales",
+    ),
+    ("line A = A", "1:6: A depends on itself: A > A"),
+    ("check 1 = 1 in G", "1:16: there's no department named G"),
+  )
+  expect_run(each("check in", "expand in", "groups in"), text, refused("in:{message}"))
+}
+
 test "a file that can't be checked never passes" with scenarios {
   (arguments, text, message) = each(
     ("check other", "", "other: no such file or folder"),
@@ -505,6 +551,9 @@ test "a weight that overflows is refused, and doesn't wrap around to 0" with sce
     text,
     refused("in:64: a weight here doesn't fit in 64 bits"),
   )
+
+  // This command works out no weights.
+  expect_run("groups in", text, CommandResult {})
 }
 
 test "a reader that goes away ends the tool with 141" with scenarios {
@@ -543,6 +592,9 @@ fn expect_as_modeled(sample: Sample) {
 
     stdout = model_report.expanded(sample).join("\n") + "\n"
     expect run_command("expand in") == CommandResult { stdout }
+
+    rows = model_report.grouped(sample).map(row => "{row}\n")
+    expect run_command("groups in") == CommandResult { stdout: rows.join("") }
   })
 }
 

@@ -49,6 +49,18 @@ pub fn expanded(sample: Sample) -> List<Text> {
   rows
 }
 
+pub fn grouped(sample: Sample) -> List<Text> {
+  var rows = List<Text>(), rest = List.filled_by(sample.declared_departments, n => n)
+  for group in sample.groups {
+    members = sample.departments_in(group)
+    rows.push("{group.name}: {department_names(members)}")
+    rest.retain(department => not members.has(department))
+  }
+
+  if not rest.is_empty() { rows.push("in no group: {department_names(rest)}") }
+  rows
+}
+
 // The file is named `in`.
 pub fn checked(sample: Sample) -> List<Text> {
   var rows = List<Text>(), equal = 0

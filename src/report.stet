@@ -53,6 +53,21 @@ pub fn Report.of_lines(self, lines: [Line], regions: [List<Difference>]) -> Text
   out
 }
 
+pub fn Report.of_groups(self) -> Text {
+  var out = ""
+  for group in @statement.groups.all {
+    out.add("{spelled(group.name)}: {@unshortened(group.departments)}\n")
+  }
+
+  ungrouped = @statement.groups.ungrouped(@statement.departments.size)
+  if not ungrouped.is_empty() { out.add("in no group: {@unshortened(ungrouped)}\n") }
+  out
+}
+
+fn Report.unshortened(self, departments: BitSet) -> Text {
+  @names(departments.list().map(department => Entry { department }))
+}
+
 fn Report.finding(self, check: Check, finding: Finding) -> Text {
   span = finding.difference.span
   var out = "  {kind(span.left, span.right)}: {@region(finding.difference)}\n"

@@ -33,12 +33,18 @@ echo 'line Cash = 10..19' > lines
 expect_exit 0 "$PROGRAM" expand lines
 expect_text out '+1 accounts 10..19'
 
+echo 'departments 100, 110, HQ  group Plants = 100..199' > plants
+expect_exit 0 "$PROGRAM" groups plants
+expect_text out 'Plants: 100, 110'
+
 # A verdict that nobody could read isn't a pass, or a difference either.
 without_output() { "$@" >&-; }
-for arguments in 'check equal' 'check gap' 'expand lines'; do
+for arguments in 'check equal' 'check gap' 'expand lines' 'groups plants'; do
   expect_exit 3 without_output "$PROGRAM" $arguments
   expect_text err 'the output is incomplete'
 done
 
 expect_exit 0 "$PROGRAM" --help
 expect_text out usage
+expect_text out 'groups FILE'
+expect_text out 'group Plants = 100..199'

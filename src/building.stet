@@ -28,7 +28,13 @@ fn build(text: Str, file: File) -> Statement {
   }
 
   prove every point: Point, department: Department {
-    if loaded.places(point, department) { built.places(point, department) }
+    if loaded.places(point, department) { built.directory.places(point, department) }
+  }
+
+  prove every point: Point, department: Department {
+    if loaded.places(point, department) {
+      built.places(point, department) == loaded.agrees_on_groups(point, department)
+    }
   }
 
   prove every point: Point, department: Department {
@@ -94,9 +100,7 @@ type Builder {
   claim every _, id in @line_nodes { id < @formulas.nodes.size }
 
 spec fn Builder.places(self, point: Point, department: Department) -> Bool {
-  every name, position in @directory.departments.positions {
-    (point.department == name) == (department == position)
-  }
+  @directory.agrees(point, department)
 }
 
 // The point is in this department, and supposes the right weight for each line that's built so far.

@@ -8,11 +8,59 @@ type Directory {
   groups: Names,
   by_group: Map<Size, BitSet> = Map(),  // the departments of the group at each position
 }
+  claim are_numbered(@numbered, @departments.positions.keys())
+  claim every at, entry in @departments.positions.entry_list() { entry.value == at }
+  claim every name, _ in @groups.positions { not @departments.positions.has(name) }
 
 // A department whose name is all digits.
 data Numbered { number: Text, department: Department }
 
+// These are all the numbered departments, in order of their values.
+spec fn are_numbered(numbered: [Numbered], departments: [Text]) -> Bool {
+  (every entry in numbered {
+    is_numeral(entry.number) and departments.get(entry.department) == entry.number
+  })
+    and (every department, name in departments {
+      if is_numeral(name) {
+        any entry in numbered { entry.department == department }
+      }
+    })
+    and every j, later in numbered {
+      every i in 0..j { value(numbered[i].number) <= value(later.number) }
+    }
+}
+
+spec fn Directory.places(self, point: Point, department: Department) -> Bool {
+  point.department == @departments.positions.keys().get(department)
+}
+
+// The point is in this department, and is right about each group that's worked out so far.
+spec fn Directory.agrees(self, point: Point, department: Department) -> Bool {
+  @places(point, department)
+    and (every name: Text {
+      if point.groups.has(name) { @groups.positions.has(name) }
+    })
+    and every name, position in @groups.positions {
+      if @by_group.get(position) is some(reached) {
+        point.groups.has(name) == reached.has(department)
+      }
+    }
+}
+
 fn Directory.new(text: Str, file: File) -> Directory {
+  claim if succeeds {
+    are_positions(result.departments.positions, file.departments)
+      and are_positions(result.groups.positions, file.groups.map(group => group.name))
+  }
+
+  claim if succeeds {
+    every point: Point, department: Department {
+      if result.places(point, department) {
+        result.agrees(point, department) == point.solves_groups(file.groups)
+      }
+    }
+  }
+
   departments = Names.new(text, "department", file.departments)
   groups = Names.new(text, "group", file.groups.map(group => group.name))
   for group in file.groups {
@@ -28,7 +76,7 @@ fn Directory.new(text: Str, file: File) -> Directory {
   var directory = Directory {
     text,
     departments,
-    numbered: numbered_among(file.departments),
+    numbered: numbered_among(departments.positions.keys()),
     groups,
   }
 
@@ -36,10 +84,12 @@ fn Directory.new(text: Str, file: File) -> Directory {
   directory
 }
 
-fn numbered_among(departments: [Name]) -> List<Numbered> {
+fn numbered_among(departments: [Text]) -> List<Numbered> {
+  claim are_numbered(result, departments)
+
   var numbered = List<Numbered>()
   for department, name in departments {
-    if is_number(name.text) { numbered.push(Numbered { number: name.text, department }) }
+    if is_number(name) { numbered.push(Numbered { number: name, department }) }
   }
 
   numbered.sort_with((a, b) => is_less(a.number, b.number))
@@ -47,10 +97,52 @@ fn numbered_among(departments: [Name]) -> List<Numbered> {
 }
 
 fn Directory.add_groups(edit self, groups: [GroupDefinition]) {
-  used = groups.map(group => @groups_used(group.members))
-  for position in dependencies_first(@text, groups.map(group => group.name), used) {
-    @by_group[position] = @reached_by(groups[position].members)
+  proved require are_positions(@groups.positions, groups.map(group => group.name))
+  proved require @by_group.is_empty()
+  claim identical(@groups, old @groups) and identical(@departments, old @departments)
+  claim if succeeds {
+    every point: Point, department: Department {
+      if @places(point, department) { @agrees(point, department) == point.solves_groups(groups) }
+    }
   }
+
+  used = groups.map(group => @groups_used(group.members))
+  order = dependencies_first(@text, groups.map(group => group.name), used)
+  for done, position in order {
+    invariant every earlier in order[..done] { @by_group.has(earlier) }
+    invariant every point: Point, department: Department {
+      @agrees(point, department)
+        == ((old self).agrees(point, department) and every at, group in groups {
+          if @by_group.has(at) { point.satisfies_group(group) }
+        })
+    }
+
+    @add_group(groups[position], position)
+  }
+}
+
+fn Directory.add_group(edit self, group: GroupDefinition, position: Size) {
+  require not @by_group.has(position)
+  proved require @groups.positions.get(group.name.text) == position
+  proved require every name, at in @groups.positions {
+    if at == position { name == group.name.text }
+  }
+
+  claim identical(@groups, old @groups) and identical(@departments, old @departments)
+  claim if succeeds {
+    every at: Size {
+      @by_group.has(at) == (at == position or (old @by_group).has(at))
+    }
+  }
+
+  claim if succeeds {
+    every point: Point, department: Department {
+      @agrees(point, department)
+        == ((old self).agrees(point, department) and point.satisfies_group(group))
+    }
+  }
+
+  @by_group[position] = @reached_by(group.members)
 }
 
 fn Directory.groups_used(self, members: [Member]) -> List<Int> {
@@ -65,12 +157,33 @@ fn Directory.groups_used(self, members: [Member]) -> List<Int> {
 }
 
 fn Directory.all_groups(self) -> List<Group> {
+  claim result.size == @groups.positions.size
+  claim every at, entry in @groups.positions.entry_list() { result[at].name == entry.key }
+  claim every point: Point, department: Department {
+    if @places(point, department) {
+      @agrees(point, department) == every name: Text {
+        point.groups.has(name)
+          == any group in result { group.name == name and group.departments.has(department) }
+      }
+    }
+  }
+
   @groups.positions.map((name, position) => Group { name, departments: @by_group[position] })
 }
 
 fn Directory.reached_by(self, members: [Member]) -> BitSet {
+  claim if succeeds {
+    every point: Point, department: Department {
+      if @agrees(point, department) { result.has(department) == point.is_in(members) }
+    }
+  }
+
   var reached = BitSet.new()
-  for member in members {
+  for at, member in members {
+    invariant every point: Point, department: Department {
+      if @agrees(point, department) { reached.has(department) == point.is_in(members[..at]) }
+    }
+
     match member {
       :name(name) => match @groups.positions.get(name.text) {
         some(group) => reached.add_all(@by_group[group])
@@ -90,6 +203,15 @@ fn Directory.department(self, name: Name) -> Department {
 }
 
 fn Directory.between(self, first: Name, last: Name) -> BitSet {
+  require is_number(first.text) and is_number(last.text)
+  claim if succeeds {
+    every department: Department {
+      result.has(department)
+        == (@departments.positions.keys().get(department) is some(name)
+          and meaning.is_between(name, first.text, last.text))
+    }
+  }
+
   start = @numbered.partition_point(entry => is_less(entry.number, first.text))
   end = @numbered.partition_point(entry => not is_less(last.text, entry.number))
   if start >= end {

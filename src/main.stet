@@ -140,6 +140,12 @@ fn expand_lines(file: cli.File, names: [Text]) -> Exit {
 }
 
 fn list_groups(file: cli.File) -> Exit {
+  claim if succeeds {
+    any Report.of_groups(used) returned text {
+      is_statement_in(file, used.statement) and io.printed() == text.bytes
+    }
+  }
+
   print(Report { file_name: shown(file), statement: read_statement(file) }.of_groups())
   :success
 }

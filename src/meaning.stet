@@ -1,12 +1,19 @@
 // What a file means, going by its terms and names as they're written. This is only for claims, and
 // knows nothing of the nodes that a file is turned into.
 import ./coverage { Account }
-import ./digits { is_number }
-import ./syntax { Definition, Equation, File, Member, Name, Operand, Restriction, Term }
+import ./digits { is_numeral, value }
+import ./syntax {
+  Definition, Equation, File, GroupDefinition, Member, Name, Operand, Restriction, Term,
+}
 
-// One account in one department, and a supposed weight for each line there, by its name. The
-// department is none in a file that declares none.
-pub spec data Point { account: Account, department: Text?, lines: SpecMap<Text, Weight> }
+// One account in one department, the groups that are supposed to have that department, and a
+// supposed weight for each line there. The department is none in a file that declares none.
+pub spec data Point {
+  account: Account,
+  department: Text?,
+  groups: SpecSet<Text>,
+  lines: SpecMap<Text, Weight>,
+}
 
 // A whole number of any size. A plain Int in the map would leave out the lines that overflow.
 pub spec data Weight { value: Int }
@@ -48,14 +55,13 @@ pub spec fn Point.is_in(self, members: [Member]) -> Bool {
 
 pub spec fn Point.is_reached_by(self, member: Member) -> Bool {
   match member {
-    :name(name) => @department == name.text
+    :name(name) => @department == name.text or @groups.has(name.text)
     :range(first, last) => @department is some(name) and is_between(name, first.text, last.text)
   }
 }
 
 pub spec fn is_between(name: Str, first: Str, last: Str) -> Bool {
-  is_number(name)
-    and value_of_digits(first, 10) <= value_of_digits(name, 10) <= value_of_digits(last, 10)
+  is_numeral(name) and value(first) <= value(name) <= value(last)
 }
 
 pub spec fn Point.is_among(self, departments: [Name]) -> Bool {
@@ -67,8 +73,21 @@ pub spec fn Point.satisfies(self, definition: Definition) -> Bool {
   @line_weight(definition.name.text) == @formula_weight(definition.terms)
 }
 
+// The department is supposed to be in the group just if the group's list reaches it.
+pub spec fn Point.satisfies_group(self, group: GroupDefinition) -> Bool {
+  @groups.has(group.name.text) == @is_in(group.members)
+}
+
+pub spec fn Point.solves_groups(self, groups: [GroupDefinition]) -> Bool {
+  (every group in groups { @satisfies_group(group) }) and every name: Text {
+    if @groups.has(name) {
+      any group in groups { group.name.text == name }
+    }
+  }
+}
+
 pub spec fn Point.solves(self, file: File) -> Bool {
-  every definition in file.definitions { @satisfies(definition) }
+  @solves_groups(file.groups) and every definition in file.definitions { @satisfies(definition) }
 }
 
 // The spec's meaning of "equal": both sides have the same weight, for every account in each of the

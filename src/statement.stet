@@ -6,7 +6,7 @@ import graph
 import scan
 import ./comparison { Difference, Sides, are_disjoint, are_in_order, are_right }
 import ./coverage { Account, Span, max_account }
-import ./digits { is_less, is_number }
+import ./digits { is_less, is_number, is_numeral, value }
 import ./formulas { Department, Filter, Formulas, Node, NodeId }
 import ./grouping { Group, Groups }
 import ./meaning { Point, Weight }
@@ -125,9 +125,14 @@ pub spec fn Statement.places(self, point: Point, department: Department) -> Bool
   department < @department_count() and point.department == @departments.get(department)
 }
 
-// The point supposes the weight that each line's node has.
+// The point supposes just the groups that have this department.
+pub spec fn Statement.agrees_on_groups(self, point: Point, department: Department) -> Bool {
+  every name: Text { point.groups.has(name) == @groups.has(name, department) }
+}
+
+// It also supposes the weight that each line's node has.
 pub spec fn Statement.agrees(self, point: Point, department: Department) -> Bool {
-  every line in @lines {
+  @agrees_on_groups(point, department) and every line in @lines {
     point.line_weight(line.name) == @formulas.weight(line.node, point.account, department)
   }
 }
@@ -144,21 +149,27 @@ pub spec fn Check.means(
     and all.weight(@sides.right, point.account, department) == point.formula_weight(equation.right)
 }
 
-// It has the file's departments, lines and checks, and no others. The weights of its lines are the
-// only ones that satisfy the file's definitions, and each check's sides have their formulas'
-// weights.
+// It has the file's departments, groups, lines and checks, and no others. The departments of its
+// groups and the weights of its lines are the only ones that satisfy the file's definitions, and
+// each check's sides have their formulas' weights.
 pub spec fn Statement.means(self, file: File) -> Bool {
   @departments.size == file.departments.size
+    and @groups.all.size == file.groups.size
     and @lines.size == file.definitions.size
     and @checks.size == file.equations.size
     and (every at, name in file.departments { @departments[at] == name.text })
+    and (every at, group in file.groups { @groups.all[at].name == group.name.text })
+    and (every j, group in @groups.all {
+      every i in 0..j { @groups.all[i].name != group.name }
+    })
     and (every at, definition in file.definitions { @lines[at].name == definition.name.text })
     and (every j, line in @lines {
       every i in 0..j { @lines[i].name != line.name }
     })
     and every point: Point, department: Department {
       if @places(point, department) {
-        @agrees(point, department) == point.solves(file)
+        @agrees_on_groups(point, department) == point.solves_groups(file.groups)
+          and @agrees(point, department) == point.solves(file)
           and if point.solves(file) {
             every at, equation in file.equations {
               @checks[at].means(equation, @formulas, point, department)

@@ -85,6 +85,8 @@ proof fn Statement.holds_as_written(self, file: File, at: Size) {
     spec point = Point {
       account,
       department: @departments.get(department),
+      groups: SpecSet.of(@groups.all.map(group => group.name))
+        .filter(name => @groups.has(name, department)),
       lines: @weights_by_name(@lines.size, account, department),
     }
 

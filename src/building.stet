@@ -28,10 +28,6 @@ fn build(text: Str, file: File) -> Statement {
   }
 
   prove every point: Point, department: Department {
-    if loaded.places(point, department) { built.directory.places(point, department) }
-  }
-
-  prove every point: Point, department: Department {
     if loaded.places(point, department) {
       built.places(point, department) == loaded.agrees_on_groups(point, department)
     }

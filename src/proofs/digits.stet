@@ -43,6 +43,8 @@ proof fn order_by_value(a: [u8], b: [u8]) {
 
   if is_trimmed(a) and is_trimmed(b) {
     if a.size == b.size { equal_sizes_sort_by_value(a, b) }
+
+    // With no leading zeros, whichever has fewer digits is the smaller.
     if a.size < b.size { shorter_is_less(a, b) }
     if b.size < a.size { shorter_is_less(b, a) }
   }

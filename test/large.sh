@@ -51,3 +51,30 @@ awk 'BEGIN {
 }' > chart
 echo 'check 0 = 0..100000' > omission
 expect_rows omission 100000 'in the chart: \([0-9]*\) Account \1$' --chart chart
+
+# Groups nested 100,000 deep, each defined before the one that it uses, and then as a circle.
+awk 'BEGIN {
+  print "departments 100, 110, HQ  check 1 not in G99999 = 1"
+  for (i = 99999; i > 0; i--) print "group G" i " = G" i - 1 ", 100"
+}' > nested
+cp nested circle
+echo 'group G0 = 100..199' >> nested
+expect_rows nested 1 'Omission: account 1 in G99999$'
+"$PROGRAM" groups nested > out
+[ "$(grep -c '^G[0-9]*: 100, 110$' out)" = 100000 ]
+
+echo 'group G0 = G99999' >> circle
+code=0
+"$PROGRAM" groups circle 2> err || code=$?
+[ "$code" = 2 ]
+grep -q 'circle:2:7: G99999 depends on itself' err
+
+# 20,000 departments in 2,000 groups, and a range that takes half of them.
+awk 'BEGIN {
+  for (d = 0; d < 20000; d++) print "departments " d
+  for (i = 0; i < 2000; i++) print "group G" i " = " i * 10 ".." i * 10 + 9
+  print "check 1 in 10000..99999 = 1"
+}' > numbered
+names=$(awk 'BEGIN { printf "G0"; for (i = 1; i < 1000; i++) printf ", G" i }')
+expect_rows numbered 1 'kept out: the left side takes 1 only in 10000\.\.99999$'
+grep -qxF "  Omission: account 1 in $names" out

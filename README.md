@@ -8,11 +8,13 @@ that brought them in.
     stet build -o tmp/once
     tmp/once check examples/income.txt --chart examples/chart.csv
     tmp/once expand examples/income.txt Marketing "Net income"
+    tmp/once groups examples/income.txt
 
 `check` tries every check in the file. `--chart` is optional, and names the accounts from a CSV file
 with the columns `account` and `name`, whose empty rows are skipped. An account that isn't in it is
 checked all the same.
 `expand` prints the weights of the lines that you name, or of all.
+`groups` prints each group's departments, and those that are in no group.
 
 The exit code is 0 if all is well, 1 if a check doesn't hold, 2 for a mistake in a file or in the
 command, and 3 if output was lost. If its reader stops early, as `| head` does, it exits with 141.
@@ -39,7 +41,7 @@ command, and 3 if output was lost. If its reader stops early, as `| head` does, 
 | `6150`, `6000..6199` | An account, or a range with both its ends. A number has up to 18 digits. |
 | `Payroll`, `"Net income"` | Another line, defined anywhere in the file. |
 | `A + B`, `A - B`, `-A`, `(A + B)` | Sums. An account that's added twice and subtracted once counts once. |
-| `A in Sales, Admin`, `A not in Sales` | A, in just those departments or in all the others. |
+| `A in Sales, Admin`, `A not in Sales` | A, in just those departments or in all the others. The list may have groups and ranges. |
 | `A except B` | A, without whatever has a weight in B. Unlike `A - B`, that leaves 0 there, whatever the weights were. |
 
 A filter and then any exclusions apply to the one term before them, so write `(A + B) in Sales` to
@@ -54,12 +56,42 @@ true:
 - the `-` is on the same line as the first.
 
 That holds however it's spaced, after `except`, and where the first number is a department, as in
-`in 100 - 199`. So `4000..4099 - 4150`, `4000 - 4010..4019`, `5 - 5` and a `- 4010` that starts a
-line all subtract. With no space on either side, as in `4000-10`, a `-` between a number and a digit
-is always refused.
+`in 100 - 199`. So `4000..4099 - 4150`, `in 100..199 - 4000`, `4000 - 4010..4019`, `5 - 5` and a
+`- 4010` that starts a line all subtract. With no space on either side, as in `4000-10`, a `-`
+between a number and a digit is always refused.
 
 To show that a total counts every account once, check it against the whole range, as above. Only
 declared departments are checked, so to allow for future ones, declare one more, such as `"Any new"`.
+
+## Groups and ranges of departments
+
+    departments 100, 110, 200, 210, Online, HQ
+    group Plants = 100..199
+    group Operations = Plants, 200..299, Online
+    line Admin = 6000..6999 not in Operations
+
+A group's list, and the list after `in` or `not in`, may mix departments, groups and ranges. It
+stands for the set of departments that it reaches, so one that's reached twice counts once. Groups
+may overlap, nest to any depth, and be defined anywhere in the file.
+
+A range's ends are unquoted numbers, and needn't be departments. It takes every declared department
+whose name is all digits and whose value lies between them, ends included. So `5..15` takes both 010
+and 10. Neither a range nor a group declares a department, and `departments` takes no ranges.
+
+A group's name is quoted as other names are, and may also be a line's. The word `group` isn't
+reserved. These are refused, even in a group that nothing uses:
+- a group whose name is a number, a department's or an earlier group's;
+- an unknown name in a list;
+- a range that runs backwards or takes no department;
+- a group that contains itself, however indirectly.
+
+`once groups` lists the groups in the order of their definitions, each with all its departments in
+their declared order. It needs no checks and works out no weights, but refuses any other mistake.
+For the file above:
+
+    Plants: 100, 110
+    Operations: 100, 110, 200, 210, Online
+    in no group: HQ
 
 ## A report
 
@@ -85,6 +117,16 @@ Two of the example's three differences:
         6000..6999 has weight +1
           examples/income.txt:13: the right side adds 6000..6999
 
+In `check` and `expand`, a region is in "every department", or else its list is shortened:
+1. The groups of two or more departments are tried, largest first, and in the order of their
+   definitions on a tie.
+2. A group is used if all its departments are in the list, and none is in a group already used.
+3. Its name stands where its first-declared department stood, and its other departments go.
+
+The departments that the region lacks are shortened in the same way. If its own list has more than
+three times as many names, it's in "every department but" those. A `kept out` row gives a filter's
+list as it's written, with its groups and ranges.
+
 ## What's proved, and what's only tested
 
 The proofs leave out how the parser turns text into terms, and how the report words its results.
@@ -99,6 +141,12 @@ Proved:
   filters and exclusions and any order of lines. A subtotal stands for the line with that name.
   Twice less once is once, an exclusion leaves 0 and changes nothing else, and `in` and `not in` add
   up to the whole.
+- **Groups and ranges** are part of that definition. A group has, and a filter goes by, just the
+  departments that its list reaches, however the groups nest or overlap. A range takes just the
+  numbered departments with values between its ends, whatever their length.
+- **A shortened list** has exactly one name that stands for each of its departments, and none for
+  any other. That it's made from the region's departments, or from those that the region lacks, is
+  only tested.
 - **The differences.** Every pair that differs is in exactly one region. Every pair in a region does
   differ, and has the weights given for it.
 - **What `expand` finds.** Every pair that a line counts is in exactly one region, with its weight,
@@ -116,17 +164,18 @@ Proved:
 Only tested:
 - Parsing, and all that's printed: the verdicts, regions, weights and departments, each term's
   place, words and order, the filters and exclusions that kept an account out, the nearest
-  ranges, the quotes on names, and the chart's accounts. On over 300 random statements, about half
-  with a chart, the whole output and exit code of both commands are compared with a plain model's
-  (src/model.tests, src/model_report.tests).
+  ranges, the quotes on names, the chart's accounts, which groups shorten a list and where they
+  stand, and the rows of `groups`. On over 300 random statements, about half with a chart and most
+  with groups, the whole output and exit code of all three commands are compared with a plain
+  model's (src/model.tests, src/model_report.tests).
 - That a mistake is refused with its place, by examples and by putting mistakes among the terms of
   random statements. The rule for `-` is tried on combinations of its neighbors, places and layouts.
 - Reading the arguments and the chart, choosing lines by name for `expand`, and which failures exit
   with 2 and which with 3.
 - That a valid file does get an answer, with no panic.
 
-Checked at run time: each sum, so that a weight that overflows is refused, and that each line is
-built once and after the lines that it uses.
+Checked at run time: each sum, so that a weight that overflows is refused, that the ends of a range
+of departments are numbers, and that each line or group is built once and after those that it uses.
 
 ## Size
 
@@ -138,3 +187,9 @@ Explaining omissions also takes time for each filter and exclusion, in each regi
 9 seconds for 1,000 exclusions in 500 such departments. Thousands of `except`s on one term take
 quadratic memory too. 6,000 took 1.4 GB and up to 45 seconds, but as `A except (1 + 3 + ...)` they
 took 0.02 seconds.
+
+A filter with a group or a range costs what it would if it were spelled out. With 300 departments,
+5,000 filters of 100 each took under 2 seconds to check, and with 5,000 departments, 2,000 filters of
+2,000 each took 28. Each region is tried against every group: 4 seconds for 5,000 regions and 100,000
+groups. Each group keeps up to a bit for every department: 650 MB for 50,000 groups and 100,000
+departments.

@@ -1,7 +1,10 @@
 # Notes
 
 ## Open questions about the spec
-None.
+- Should a run be printed as a range that would take other departments too? With
+  `departments 100, 110, 120, 105`, the ticket on runs prints the first three as `100..120`, but in a
+  filter that also takes 105. That breaks rule 11, which the ticket doesn't name, so rule 11 wins
+  and they're spelled out. The other choice is to let a range mean less in a report than in a filter.
 
 ## Rules that must always hold
 1. Two totals are only called equal if every account and department pair has the same weight in both.
@@ -16,9 +19,10 @@ None.
    quietly taken as a subtraction.
 10. A statement has just the weights, verdicts and blamed terms that it would have with each list of
     departments spelled out. A department that one list reaches twice counts once.
-11. The names printed for a region stand for exactly its departments, and no two share one.
-12. Groups and ranges of departments change nothing that `check` and `expand` print for an accepted
-    file that has none, even if it uses `group` as a name.
+11. The names printed for a region stand for exactly its departments, and no two share one. A
+    printed range stands for what it would take in a filter.
+12. Apart from printing runs as ranges, groups and ranges of departments change nothing that `check`
+    and `expand` print for an accepted file that has none, even if it uses `group` as a name.
 
 ## Other rules
 - The departments are a closed list: equality is over those that the file declares, used or not.
@@ -48,7 +52,12 @@ None.
   very run. No pair is in two regions. They're listed in order of their accounts.
 - A region's departments are listed in the order they were declared, or as "every department but"
   the others if its own list has more than three times as many names as theirs. Both lists are first
-  shortened by the file's groups, as README.md says.
+  shortened by the file's groups, as README.md says. Runs only become ranges after that choice.
+- A run is three or more numbered departments that stand in a region's printed list under their own
+  names, were declared one straight after another, and rise in value. It's printed as `first..last`.
+- A run stops short of any other department whose value its range would take, in the list or not.
+  What's left on either side is a run if it still has three departments. So two departments with
+  one value, such as 010 and 10, are never in a run.
 - For a file with departments and no groups, `groups` prints just the row `in no group`.
 - A term is listed if it brings in any part of a region, even if another term cancels it. It's
   listed once, with each subtotal before its own terms. A side that only names a line starts at that

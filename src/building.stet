@@ -21,6 +21,7 @@ fn build(text: Str, file: File) -> Statement {
   loaded = Statement {
     departments: builder.directory.departments.positions.keys(),
     groups: Groups.new(builder.directory.all_groups()),
+    run_links: builder.directory.run_links(),
     lines: builder.lines.positions.map((name, at) => Line { name, node: builder.line_nodes[at] }),
     checks,
     formulas: builder.formulas,

@@ -171,6 +171,27 @@ fn Directory.all_groups(self) -> List<Group> {
   @groups.positions.map((name, position) => Group { name, departments: @by_group[position] })
 }
 
+// The departments from which a run may go on to the one that's declared next. A range from one to
+// the other has to take no third department, or it would misstate the list that it's printed in.
+fn Directory.run_links(self) -> BitSet {
+  var links = BitSet.new()
+  for at in 1..@numbered.size {
+    (lower, higher) = (@numbered[at - 1].department, @numbered[at].department)
+    if higher == lower + 1 and @has_unique_value(at - 1) and @has_unique_value(at) {
+      links.add(lower)
+    }
+  }
+
+  links
+}
+
+// No other department has the value of `numbered[at]`, as 010 has that of 10.
+fn Directory.has_unique_value(self, at: Size) -> Bool {
+  number = @numbered[at].number
+  (at == 0 or is_less(@numbered[at - 1].number, number))
+    and (at + 1 == @numbered.size or is_less(number, @numbered[at + 1].number))
+}
+
 fn Directory.reached_by(self, members: [Member]) -> BitSet {
   claim if succeeds {
     every point: Point, department: Department {

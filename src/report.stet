@@ -7,6 +7,7 @@ import ./coverage { Range }
 import ./findings { Causes, Finding, are_explained }
 import ./formulas { Department, NodeId }
 import ./grouping { Entry }
+import ./runs
 import ./statement { Check, Line, Statement }
 import ./syntax { spelled }
 
@@ -65,7 +66,7 @@ pub fn Report.of_groups(self) -> Text {
 }
 
 fn Report.unshortened(self, departments: BitSet) -> Text {
-  @names(departments.list().map(department => Entry { department }))
+  departments.list().map(department => @name(Entry { department })).join(", ")
 }
 
 fn Report.finding(self, check: Check, finding: Finding) -> Text {
@@ -123,7 +124,8 @@ fn Report.region(self, difference: Difference) -> Text {
   "{accounts} in {@departments(difference.departments)}"
 }
 
-// Names these departments, or the others if those take far fewer names.
+// Names these departments, or the others if those take far fewer names. That choice is made before
+// runs become ranges.
 fn Report.departments(self, departments: [Department]) -> Text {
   count = @statement.department_count()
   if departments.size == count { return "every department" }
@@ -135,12 +137,19 @@ fn Report.departments(self, departments: [Department]) -> Text {
 }
 
 fn Report.names(self, entries: [Entry]) -> Text {
-  names = entries.map(entry => match entry.group {
-    some(position) => spelled(@statement.groups.all[position].name)
-    none => spelled(@statement.departments[entry.department])
+  names = runs.shorten(entries, @statement.run_links).map(item => match item {
+    :name(entry) => @name(entry)
+    :range(first, last) => "{@statement.departments[first]}..{@statement.departments[last]}"
   })
 
   names.join(", ")
+}
+
+fn Report.name(self, entry: Entry) -> Text {
+  match entry.group {
+    some(position) => spelled(@statement.groups.all[position].name)
+    none => spelled(@statement.departments[entry.department])
+  }
 }
 
 fn Report.place(self, line_number: Int) -> Text { "{@file_name}:{line_number}" }

@@ -25,6 +25,7 @@ pub data Origin { offset: Size, line_number: Int, description: Text? }
 pub data Statement {
   departments: List<Text>,
   groups: Groups,
+  run_links: BitSet,  // the departments from which a run may go on to the next
   lines: List<Line>,
   checks: List<Check>,
   formulas: Formulas,

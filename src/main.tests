@@ -1,4 +1,5 @@
 // These tests run the real main on a simulated machine.
+import random
 import server/scenarios { CommandResult, run_command, start_command, write_file }
 import ./model { Sample }
 import ./model_report
@@ -757,9 +758,13 @@ test "the whole output and the exit code are what the model says" with scenarios
   expect_as_modeled(Sample.new(each(0..300)))
 }
 
+test "they're what the model says where departments make runs" with scenarios {
+  expect_as_modeled(Sample.new(each(0..100), with_runs: true))
+}
+
 // `stet test --for` only tries new statements if the seed is a parameter.
 test "they're what the model says for any seed" (seed: u32) with scenarios {
-  expect_as_modeled(Sample.new(seed))
+  expect_as_modeled(Sample.new(seed, with_runs: each(false, true)))
 }
 
 // This needs no model of the shortening, so it would catch a mistake that the model shares.
@@ -798,6 +803,55 @@ fn names_in(mask: u8) -> List<Text> {
   List.filled_by(8, bit => bit).filter(bit => ((mask >> bit) & 1) == 1).map(bit => "D{bit}")
 }
 
+// Rising numbers, and then a few names in any place, some of which have another's value.
+fn unruly_departments(edit rng: random.Rng) -> List<Text> {
+  var declared: List<Text> = List.filled_by(3 + rng.below(20), n => "{2 * n}")
+  for _ in 0..rng.below(4) {
+    number = rng.below(2 * declared.size)
+    name = ["{number}", "0{number}", "D{number}"][rng.below(3)]
+    if not declared.has(name) { declared.insert(rng.below(declared.size + 1), name) }
+  }
+
+  declared
+}
+
+test "a list's ranges take just its departments, once each, however they're numbered" (seed: u32)
+    with scenarios {
+  var rng = random.new(seed)
+  declared = unruly_departments(edit rng) + ["Always", "Never"]
+
+  // The first two lists are long, so the ones that they leave out are often printed instead.
+  gap = rng.below(declared.size)
+  lists = [
+    declared.filter(_ => rng.below(8) > 0),
+    declared.filter(name => not declared[gap..].first_items(4).has(name)),
+    declared.filter(_ => rng.below(3) > 0),
+  ]
+  scenarios.run(main, autostart: false, () => {
+    for listed in lists {
+      inside = declared.filter(name => name == "Always" or (name != "Never" and listed.has(name)))
+      write_file("in", "departments {declared.join(", ")}  line L = 1 in {inside.join(", ")}")
+      stdout = run_command("expand in").stdout
+      printed = stdout.trim_prefix("L\n  +1 account 1 in ").trim_suffix("\n")
+      names = printed.trim_prefix("every department but ")
+      expected = declared.filter(name => inside.has(name) == (names == printed))
+
+      // This needs no model of runs, so it would catch a mistake that the model shares.
+      var meant = List<Text>()
+      for name in names.split_text(", ") {
+        if name.cut_text("..") is (first, some(last)) {
+          meant.append(model_report.taken_by(first, last, declared))
+        } else {
+          meant.push(name)
+        }
+      }
+
+      expect meant == expected
+      expect names == model_report.with_ranges(expected, declared)
+    }
+  })
+}
+
 // A change to the generator could otherwise empty the tests that use it, and they'd still pass.
 test "the random statements reach every kind of result" {
   samples = List.filled_by(300, seed => Sample.new(seed))
@@ -834,4 +888,13 @@ test "the random statements reach every kind of result" {
 
     expect shortened.count(is_shortened => is_shortened) >= 5
   }
+}
+
+test "the random statements with runs reach whole ones and broken ones" {
+  reports = List.filled_by(100, seed => {
+    model_report.checked(Sample.new(seed, with_runs: true)).join("\n")
+  })
+
+  wanted: List<Text> = ["20..80", "20..50, 60..80", "030..50", "40..", "20, 030, "]
+  expect wanted.filter(words => reports.count(text => text.contains(words)) < 3) == []
 }

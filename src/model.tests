@@ -40,7 +40,11 @@ pub data Check { left: List<Term>, right: List<Term>, line_number: Int = 0 }
 
 // The names, by position, as they have to be written. Some need their quotes.
 pub const line_names: List<Text> = ["L0", "\"P&L\"", "L2", "\"check\"", "L4"]
-const department_spellings: List<Text> = ["10", "\"R&D\"", "9", "\"in\"", "010", "D5", "100", "9a"]
+const mixed_departments: List<Text> = ["10", "\"R&D\"", "9", "\"in\"", "010", "D5", "100", "9a"]
+
+// These make runs, and the last two get in their way.
+const numbered_departments: List<Text> = ["20", "030", "40", "50", "60", "70", "80", "55", "0020"]
+const department_spellings: List<Text> = mixed_departments + numbered_departments
 const group_names: List<Text> = ["G0", "\"P&L\"", "group", "G3", "\"not\""]
 
 const range_ends: List<Text> = ["0", "009", "9", "10", "010", "11", "99", "100", "0200"]
@@ -56,9 +60,15 @@ pub data Sample {
   chart: List<Int>? = none,  // its accounts, in any order. Account n is named An.
 }
 
-pub fn Sample.new(seed: Int) -> Sample {
+pub fn Sample.new(seed: Int, with_runs: Bool = false) -> Sample {
   var rng = random.new(u64(seed))
-  var maker = Maker { departments: rng.below(9), used_blocks: blocks.size - rng.below(5), rng }
+  departments = if with_runs {
+    department_spellings.size - rng.below(5)
+  } else {
+    rng.below(mixed_departments.size + 1)
+  }
+
+  var maker = Maker { departments, used_blocks: blocks.size - rng.below(5), rng }
   if maker.departments > 0 {
     for name in group_names[..maker.rng.below(group_names.size + 1)] {
       maker.groups.push(Group {
@@ -259,18 +269,22 @@ fn reaches(members: [Member], department: Int) -> Bool {
   members.any(member => match member {
     :department(named) => named == department
     :group(group) => reaches(group.members, department)
-    :range(first, last) => {
-      department_spellings[department].to_int() is some(value)
-        and first.to_int() is some(low)
-        and last.to_int() is some(high)
-        and low <= value <= high
-    }
+    :range(first, last) => is_between(department_spellings[department], first, last)
   })
+}
+
+pub fn is_between(name: Str, first: Str, last: Str) -> Bool {
+  name.to_int() is some(value)
+    and first.to_int() is some(low)
+    and last.to_int() is some(high)
+    and low <= value <= high
 }
 
 pub fn Sample.departments_in(self, group: Group) -> List<Int> {
   List.filled_by(@declared_departments, n => n).filter(n => reaches(group.members, n))
 }
+
+pub fn Sample.declared_names(self) -> [Text] { department_spellings[..@declared_departments] }
 
 pub fn Sample.department_count(self) -> Size { max(@declared_departments, 1) }
 

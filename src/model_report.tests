@@ -115,9 +115,9 @@ fn place(sample: Sample, region: Region) -> Text {
   if others.is_empty() {
     "{accounts} in every department"
   } else if own_names.size > 3 * other_names.size {
-    "{accounts} in every department but {other_names.join(", ")}"
+    "{accounts} in every department but {with_ranges(other_names, sample.declared_names())}"
   } else {
-    "{accounts} in {own_names.join(", ")}"
+    "{accounts} in {with_ranges(own_names, sample.declared_names())}"
   }
 }
 
@@ -139,6 +139,36 @@ fn shortened(sample: Sample, listed: [Int]) -> List<Text> {
   }
 
   names.filter_map(name => name)
+}
+
+// Joins a list's names, with each run taken as far as it goes.
+pub fn with_ranges(names: [Text], declared: [Text]) -> Text {
+  var printed = List<Text>(), start = 0
+  while start < names.size {
+    var last = start
+    for end in start + 2..names.size {
+      if is_run(names[start..end + 1], declared) { last = end }
+    }
+
+    printed.push(if last == start { names[start] } else { "{names[start]}..{names[last]}" })
+    start = last + 1
+  }
+
+  printed.join(", ")
+}
+
+fn is_run(names: [Text], declared: [Text]) -> Bool {
+  values = names.filter_map(name => name.to_int())
+  position = declared.find(names[0]) else return false
+  values.size == names.size
+    and declared[position..].first_items(names.size) == names
+    and List.filled_by(values.size - 1, at => values[at] < values[at + 1]).all(rises => rises)
+    and taken_by(names[0], names[names.size - 1], declared) == names
+}
+
+// The departments that a range takes in a filter.
+pub fn taken_by(first: Str, last: Str, declared: [Text]) -> List<Text> {
+  declared.filter(name => model.is_between(name, first, last))
 }
 
 // A term, the line or side that it's written in, and its sign there, counting any parentheses.

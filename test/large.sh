@@ -78,3 +78,12 @@ awk 'BEGIN {
 names=$(awk 'BEGIN { printf "G0"; for (i = 1; i < 1000; i++) printf ", G" i }')
 expect_rows numbered 1 'kept out: the left side takes 1 only in 10000\.\.99999$'
 grep -qxF "  Omission: account 1 in $names" out
+
+# 20,000 numbered departments in order, and a later one that has the value of one of them.
+awk 'BEGIN {
+  for (d = 0; d < 20000; d++) print "departments " d
+  print "departments 0500  line L = 1 in 0..9999  check L = 1"
+}' > runs
+expect_rows runs 1 '^  Omission: account 1 in 10000\.\.19999$'
+"$PROGRAM" expand runs > out
+grep -qxF '  +1 account 1 in 0..499, 500, 501..9999, 0500' out

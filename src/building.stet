@@ -7,6 +7,7 @@ const right_side = "the right side"
 
 fn build(text: Str, file: File) -> Statement {
   claim if succeeds { result.means(file) }
+  claim if succeeds { runs.are_links(result.run_links, result.departments) }
 
   var builder = Builder {
     text,

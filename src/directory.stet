@@ -174,8 +174,12 @@ fn Directory.all_groups(self) -> List<Group> {
 // The departments from which a run may go on to the one that's declared next. A range from one to
 // the other has to take no third department, or it would misstate the list that it's printed in.
 fn Directory.run_links(self) -> BitSet {
+  claim runs.are_links(result, @departments.positions.keys())
+
   var links = BitSet.new()
   for at in 1..@numbered.size {
+    invariant runs.are_links(links, @departments.positions.keys())
+
     (lower, higher) = (@numbered[at - 1].department, @numbered[at].department)
     if higher == lower + 1 and @has_unique_value(at - 1) and @has_unique_value(at) {
       links.add(lower)

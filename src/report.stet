@@ -16,6 +16,7 @@ pub data Report { file_name: Str, statement: read Statement, chart: Chart? = non
 
 // `findings` has a list for each of the statement's checks.
 pub fn Report.of_checks(self, findings: [List<Finding>]) -> Text {
+  proved require runs.are_links(@statement.run_links, @statement.departments)
   proved require findings.size == @statement.checks.size
   proved require every at, check in @statement.checks {
     differences = findings[at].map(finding => finding.difference)
@@ -39,6 +40,7 @@ pub fn Report.of_checks(self, findings: [List<Finding>]) -> Text {
 
 // `regions` has a list for each of the lines.
 pub fn Report.of_lines(self, lines: [Line], regions: [List<Difference>]) -> Text {
+  proved require runs.are_links(@statement.run_links, @statement.departments)
   proved require regions.size == lines.size
   proved require every at, line in lines {
     @statement.lines.has(line) and @statement.are_regions_of(line, regions[at])

@@ -10,6 +10,7 @@ import ./digits { is_less, is_number, is_numeral, value }
 import ./formulas { Department, Filter, Formulas, Node, NodeId }
 import ./grouping { Group, Groups }
 import ./meaning { Point, Weight }
+import ./runs
 import ./syntax {
   Definition, Equation, File, GroupDefinition, Member, Name, Operand, Term, spelled,
 }
@@ -193,6 +194,8 @@ pub fn read(text: Str) -> Statement {
       parsed == text and result.means(file) and result.decides(file)
     }
   }
+
+  claim if succeeds { runs.are_links(result.run_links, result.departments) }
 
   file = syntax.parse(text)
   loaded = build(text, file)

@@ -159,6 +159,8 @@ fn align(left: Coverage, right: Coverage) -> List<Span> {
 
     // Neither side is ever more than one step behind, so the `if`s below are enough to catch up.
     invariant on_left == left.steps.size or first <= left.steps[on_left].from
+
+    // The same goes for the right side.
     invariant on_right == right.steps.size or first <= right.steps[on_right].from
 
     if left.steps.get(on_left)?.from == first { on_left += 1 }

@@ -389,8 +389,10 @@ fn Trail.find_sources(edit self, reach: Reach, side: Side) {
   root = Branch { id: side.root, accounts: @accounts }
   var walk = Walk { pending: [root] }
   while not walk.pending.is_empty() {
-    // Each node that's found is on a route, and each one on a route is found or still to come.
+    // Each node that's found is on a route.
     invariant walk.is_sound(reach, root, old @on_routes, @on_routes)
+
+    // Each one on a route is found or still to come.
     invariant walk.is_complete(reach, root, @on_routes)
 
     spec before = walk

@@ -62,6 +62,7 @@ proof fn exact_mismatches_are_right(
       a == b
     }
   } by {
+    // Both are runs, and they share an account.
     runs_never_overlap(all, sides, a, b, account, department)
   }
 

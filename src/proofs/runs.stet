@@ -19,7 +19,6 @@ proof fn run_is_exact(
 
   decreases run.size
 
-  prove are_linked(run[run.size - 2], run[run.size - 1], links)
   if run.size > 2 {
     run_is_exact(run[..run.size - 1], links, names, groups, department)
     ranges_join(names, first, last - 1, last)
@@ -29,6 +28,4 @@ proof fn run_is_exact(
 proof fn ranges_join(names: [Text], first: Int, middle: Int, last: Int) {
   require is_exact(names, first, middle), is_exact(names, middle, last)
   claim is_exact(names, first, last)
-
-  prove takes(names, first, middle, middle) and takes(names, middle, last, middle)
 }

@@ -124,8 +124,24 @@ In `check` and `expand`, a region is in "every department", or else its list is 
 3. Its name stands where its first-declared department stood, and its other departments go.
 
 The departments that the region lacks are shortened in the same way. If its own list has more than
-three times as many names, it's in "every department but" those. A `kept out` row gives a filter's
-list as it's written, with its groups and ranges.
+three times as many names, it's in "every department but" those.
+
+Then, in any file, each run in the list that's printed becomes a range. A run is three or more
+departments that:
+- each stand in that list under their own name, which is all digits;
+- were declared one straight after another;
+- each have a larger value than the one before.
+
+It's taken as far as it goes, and printed as `first..last`, with any leading zeros. So with
+`departments 100, 110, 120, 130, 200, 210, HQ`, the list `100, 110, 120, 200, 210, HQ` becomes
+`100..120, 200, 210, HQ`.
+
+A printed range means what it would in a filter, so a run stops short of any other department that
+its range would take. If that file also declared 105, then `100..120` would take it, so
+`100, 110, 120` would be spelled out.
+
+A `kept out` row gives a filter's list as it's written, with its groups and ranges, and
+`once groups` spells out every department.
 
 ## What's proved, and what's only tested
 
@@ -145,7 +161,8 @@ Proved:
   departments that its list reaches, however the groups nest or overlap. A range takes just the
   numbered departments with values between its ends, whatever their length.
 - **A shortened list** has exactly one name that stands for each of its departments, and none for
-  any other. That it's made from the region's departments, or from those that the region lacks, is
+  any other. That still holds once its runs are ranges, each standing for what it would take in a
+  filter. That it's made from the region's departments, or from those that the region lacks, is
   only tested.
 - **The differences.** Every pair that differs is in exactly one region. Every pair in a region does
   differ, and has the weights given for it.
@@ -165,9 +182,10 @@ Only tested:
 - Parsing, and all that's printed: the verdicts, regions, weights and departments, each term's
   place, words and order, the filters and exclusions that kept an account out, the nearest
   ranges, the quotes on names, the chart's accounts, which groups shorten a list and where they
-  stand, and the rows of `groups`. On over 300 random statements, about half with a chart and most
-  with groups, the whole output and exit code of all three commands are compared with a plain
-  model's (src/model.tests, src/model_report.tests).
+  stand, which runs become ranges and how their ends are written, and the rows of `groups`. On over
+  400 random statements, about half with a chart and most with groups, the whole output and exit
+  code of all three commands are compared with a plain model's (src/model.tests,
+  src/model_report.tests).
 - That a mistake is refused with its place, by examples and by putting mistakes among the terms of
   random statements. The rule for `-` is tried on combinations of its neighbors, places and layouts.
 - Reading the arguments and the chart, choosing lines by name for `expand`, and which failures exit

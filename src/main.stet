@@ -25,7 +25,9 @@ const byte_order_mark = "\u{FEFF}"
 // A range takes the declared departments whose numbers lie in it, ends included, and has to take
 // one. Groups may overlap, nest and be defined anywhere, but can't contain themselves. A group's
 // name can't be a number, a department's or another group's. In a region, reports put groups in
-// place of their departments, largest first. A `kept out` row gives a list as it's written.
+// place of their departments, largest first. Then a run of three or more numbered departments that
+// were declared one straight after another, in rising order, is printed as a range such as
+// 100..120, if that takes no other department. A `kept out` row gives a list as it's written.
 //
 type Command =
   // prove the file's checks, or show the accounts that differ

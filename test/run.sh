@@ -48,3 +48,4 @@ expect_exit 0 "$PROGRAM" --help
 expect_text out usage
 expect_text out 'groups FILE'
 expect_text out 'group Plants = 100..199'
+expect_text out '100..120'

@@ -145,55 +145,62 @@ A `kept out` row gives a filter's list as it's written, with its groups and rang
 
 ## What's proved, and what's only tested
 
-The proofs leave out how the parser turns text into terms, and how the report words its results.
-They do show that the parser gets the whole of the file that you named, that the report gets the
-results below, and that all of its text is printed. They hold whenever the command gives an answer.
+The proofs cover the work between parsing a file and wording its report. Both of those ends are only
+tested, so "the file" below means the checks, lines, groups and departments that the parser found.
+It's proved that the parser gets all of the file's text, that the report gets the regions, weights
+and terms below, and that all of the report is printed. The proofs hold whenever the command gives
+an answer. That a valid file does get one, with no panic, is only tested.
+
+A *pair* is one account in one department. A *region* is a range of accounts in some departments.
 
 Proved:
-- **The verdict.** Once its arguments are read, `check` exits with 0 only if the file has checks and
-  all of them hold, and with 1 only if one doesn't. Any other code is a failure. A check holds if its
-  sides, as they're written, have the same weight for every account and declared department.
+- **The exit code of `check`** is 0 only if the file has checks and all of them hold, and 1 only if
+  one doesn't. A check holds if every pair has the same weight on both sides, for every account and
+  declared department. (Asking for `--help` checks nothing, and also exits with 0.)
 - **The weights** follow a short definition, in src/meaning.stet, for any signs, parentheses,
   filters and exclusions and any order of lines. A subtotal stands for the line with that name.
-  Twice less once is once, an exclusion leaves 0 and changes nothing else, and `in` and `not in` add
-  up to the whole.
-- **Groups and ranges** are part of that definition. A group has, and a filter goes by, just the
-  departments that its list reaches, however the groups nest or overlap. A range takes just the
-  numbered departments with values between its ends, whatever their length.
-- **A shortened list** has exactly one name that stands for each of its departments, and none for
-  any other. That still holds once its runs are ranges, each standing for what it would take in a
-  filter. That it's made from the region's departments, or from those that the region lacks, is
-  only tested.
+  An account that's added twice and subtracted once counts once, an exclusion leaves 0 and changes
+  nothing else, and `in` and `not in` add up to the whole.
+- **A group's or a filter's list** stands for just the departments that it reaches, however the
+  groups nest or overlap. A range takes just the numbered departments with values between its ends,
+  however many digits they have.
 - **The differences.** Every pair that differs is in exactly one region. Every pair in a region does
   differ, and has the weights given for it.
 - **What `expand` finds.** Every pair that a line counts is in exactly one region, with its weight,
   and no other pair is in any.
-- **The regions** of both are longest runs of accounts, in all the departments that have that very
-  run, and come in order of their accounts.
-- **The terms that brought a difference in.** For each side, they're just the ranges and subtotals
-  by which some pair of the region gets in, as src/routes.stet defines that. Any weight but 0 has
-  such a range. This is about the formulas as they're stored. That every written term is stored,
-  with its line number and its words, is only tested.
+- **A region is as large as it can be.** Its accounts go on for as long as the weights stay the
+  same, and it has every department with that very stretch and those weights. Regions come in order
+  of their accounts.
+- **Shortening a list of departments** by groups leaves exactly one name for each of them, and none
+  for any other. So does turning its runs into ranges, each read as a filter would read it. Each
+  step is proved by itself. That the report puts them together rightly, so that the printed list
+  stands for just the region's departments, is only tested.
+- **The terms blamed for a difference** are just the ranges and subtotals that bring some pair of
+  the region into that side, past its filters and exclusions, even if another term cancels them. A
+  side whose weight isn't 0 always has such a range. That these are the terms as you wrote them,
+  with the right words and line numbers, is only tested.
 - **The characters.** An accepted statement has no direction mark, no Unicode line or
   paragraph separator, and no control character but tab, LF and CR. That a CR needs an LF after it
-  is only tested.
+  is only tested. Other invisible characters, such as a zero-width space, are accepted in quotes and
+  comments.
 
 Only tested:
-- Parsing, and all that's printed: the verdicts, regions, weights and departments, each term's
-  place, words and order, the filters and exclusions that kept an account out, the nearest
-  ranges, the quotes on names, the chart's accounts, which groups shorten a list and where they
-  stand, which runs become ranges and how their ends are written, and the rows of `groups`. On over
-  400 random statements, about half with a chart and most with groups, the whole output and exit
-  code of all three commands are compared with a plain model's (src/model.tests,
-  src/model_report.tests).
+- Parsing, and the wording and layout of all that's printed, including "equal" and "NOT EQUAL".
+- The order of the terms, the `kept out` rows, the nearest ranges, the chart's accounts, which
+  groups and ranges shorten a list, and the rows of `groups`.
 - That a mistake is refused with its place, by examples and by putting mistakes among the terms of
   random statements. The rule for `-` is tried on combinations of its neighbors, places and layouts.
-- Reading the arguments and the chart, choosing lines by name for `expand`, and which failures exit
-  with 2 and which with 3.
-- That a valid file does get an answer, with no panic.
+- Reading the arguments and the chart, starting `expand` or `groups` when you ask for it, choosing
+  lines by name, and which failures exit with 2 and which with 3.
 
-Checked at run time: each sum, so that a weight that overflows is refused, that the ends of a range
-of departments are numbers, and that each line or group is built once and after those that it uses.
+On over 400 random statements, about half with a chart and most with groups, the whole output and
+exit code of all three commands are compared with a plain model's (src/model.tests,
+src/model_report.tests).
+
+Checked on every run:
+- Each sum fits in 64 bits, or the file is refused.
+- The ends of a range of departments are numbers.
+- Each line or group is worked out once, and after those that it uses.
 
 ## Size
 

@@ -683,6 +683,57 @@ test "a dash that can't be meant as a range subtracts" with scenarios {
   expect_run("expand in", text, CommandResult { stdout })
 }
 
+fn except_advice(excluded: Str) -> Text {
+  "{excluded} could mean departments here: use parentheses, as in `except ({excluded})`, to "
+    + "exclude accounts, or write `(A in X) not in Y` to leave out departments"
+}
+
+test "a department after a filter's `except` is refused, and isn't taken for an account or a line"
+    with scenarios {
+  number = """
+    departments 100, 150, 199
+    line Plants = 6000..6999 in 100..199 except 150
+    check Plants = 6000..6999
+    """
+  group = """
+    line "Far plants" = 7000..7999
+    line Costs = 6000..6999 not in HQ except 6500 except "Far plants"
+    departments A, B, C, HQ
+    group "Far plants" = B, C
+    """
+  (text, place, excluded) = each((number, "2:45", "150"), (group, "2:54", "\"Far plants\""))
+  expect_run(
+    each("check in", "expand in", "groups in"),
+    text,
+    refused("in:{place}: {except_advice(excluded)}"),
+  )
+}
+
+test "an `except` that can't be meant for departments excludes accounts" with scenarios {
+  text = """
+    departments 100, 150, 199, HQ
+    line Accounts = 140..160 in 100, 199 except (150)
+    line Places = (6000..6999 in 100..199) not in 150
+    line Between = 140..160 in HQ except 151..159
+    line Unfiltered = 140..160 except 150
+    """
+  stdout = """
+    Accounts
+      +1 accounts 140..149 in 100, 199
+      +1 accounts 151..160 in 100, 199
+    Places
+      +1 accounts 6000..6999 in 100, 199
+    Between
+      +1 accounts 140..150 in HQ
+      +1 account 160 in HQ
+    Unfiltered
+      +1 accounts 140..149 in every department
+      +1 accounts 151..160 in every department
+
+    """
+  expect_run("expand in", text, CommandResult { stdout })
+}
+
 test "a file that isn't UTF-8 is refused" with scenarios {
   scenarios.run(main, autostart: false, () => {
     write_file("in", concat(["check 1 = 1 # caf", [0xE9]]))

@@ -105,3 +105,44 @@ pub spec fn holds(equation: Equation, file: File) -> Bool {
     }
   }
 }
+
+// Nowhere in the file could a reader take an exclusion for one that leaves out departments.
+pub spec fn has_clear_exclusions(file: File) -> Bool {
+  (every definition in file.definitions { are_clear(definition.terms, file) })
+    and every equation in file.equations {
+      are_clear(equation.left, file) and are_clear(equation.right, file)
+    }
+}
+
+pub spec fn are_clear(terms: [Term], file: File) -> Bool {
+  every term in terms { is_clear(term, file) }
+}
+
+pub spec fn is_clear(term: Term, file: File) -> Bool {
+  has_filter = any restriction in term.restrictions {
+    restriction.condition is :only_in(_) | :not_in(_)
+  }
+
+  is_clear_inside(term.operand, file) and every restriction in term.restrictions {
+    if restriction.condition is :except(excluded) {
+      is_clear_inside(excluded, file) and not (has_filter and is_like_departments(excluded, file))
+    }
+  }
+}
+
+pub spec fn is_clear_inside(operand: Operand, file: File) -> Bool {
+  if operand is :group(terms) { are_clear(terms, file) }
+}
+
+pub spec fn is_like_departments(operand: Operand, file: File) -> Bool {
+  match operand {
+    :accounts(range) => any department in file.departments {
+      is_numeral(department.text) and range.first <= value(department.text) <= range.last
+    }
+    :line(name) => {
+      (any department in file.departments { department.text == name.text })
+        or any group in file.groups { group.name.text == name.text }
+    }
+    :group(_) => false
+  }
+}

@@ -195,6 +195,10 @@ pub fn read(text: Str) -> Statement {
     }
   }
 
+  claim if succeeds {
+    any syntax.parse(parsed) returned file { parsed == text and meaning.has_clear_exclusions(file) }
+  }
+
   claim if succeeds { runs.are_links(result.run_links, result.departments) }
 
   file = syntax.parse(text)

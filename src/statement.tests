@@ -102,6 +102,63 @@ test "a mistake in a group is refused with its place, though nothing uses the gr
   expect refusal("departments A, 5  line L = 1\n{group}\ndepartments B") == message
 }
 
+// What may follow `except`, and whether it could mean some of the departments in the test below.
+const exclusions: List<(Text, Bool)> = [
+  ("HQ", true),
+  ("\"HQ\"", true),
+  ("9a", true),
+  ("\"010\"", true),
+  ("Plants", true),
+  ("Rent", true),
+  ("\"Far east\"", true),
+  ("hq", false),
+  ("10", true),
+  ("0150", true),
+  ("20", true),
+  ("0..10", true),
+  ("11 .. 149", true),
+  ("150..999999999999999999", true),
+  ("0..9", false),
+  ("21..149", false),
+  ("151..999999999999999999", false),
+  ("(150)", false),
+  ("(Rent)", false),
+]
+
+test "an exclusion is refused just where it follows its term's filter and could mean departments" {
+  (before, after) = each(
+    ("line L = ", ""),
+    ("check ", " = 1"),
+    ("check 1 = 2 in HQ - ", " + 3"),
+    ("line L = -((", ") + 1) in HQ"),
+    ("line L = 1 except (2 in HQ except (", "))"),
+  )
+  declared = """
+    departments HQ, 150, 9a, 010, Rent, "{"0".repeat(30)}20", 1{"0".repeat(30)}
+    group Plants = 100..199  group "Far east" = HQ
+    line Rent = 1  line "Far east" = 2  line hq = 3
+    """
+  for (term, has_filter) in [
+    ("1..9 in HQ", true),
+    ("hq not in Plants, 5..15", true),
+    ("(1 + 2) in HQ except 5 except (6)", true),
+    ("1..9", false),
+    ("(1..9 in HQ) except 5", false),
+    ("1..9 except (5 in HQ)", false),
+  ] {
+    for (excluded, is_like_departments) in exclusions {
+      found = refusal("{before}{term} except # why\n  {excluded}{after}\n{declared}")
+      if has_filter and is_like_departments {
+        expect found.starts_with("2:3: ") and found.contains("could mean departments")
+      } else if ["HQ", "\"HQ\"", "9a", "\"010\"", "Plants"].has(excluded) {
+        expect found.starts_with("2:3: there's no line named ")
+      } else {
+        expect found == "accepted"
+      }
+    }
+  }
+}
+
 test "a group that's reached by 2^100 routes is worked out once" {
   var text = "departments A, B  check 1 in G100 = 1 in A  group G0 = A\n"
   for level in 1..=100 { text.add("group G{level} = G{level - 1}, G{level - 1}\n") }

@@ -23,6 +23,7 @@
     printed range stands for what it would take in a filter.
 12. Apart from printing runs as ranges, groups and ranges of departments change nothing that `check`
     and `expand` print for an accepted file that has none, even if it uses `group` as a name.
+13. An `except` after a filter never quietly takes a department for an account or a line.
 
 ## Other rules
 - The departments are a closed list: equality is over those that the file declares, used or not.

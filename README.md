@@ -48,6 +48,14 @@ A filter and then any exclusions apply to the one term before them, so write `(A
 filter both. `A except B in Sales` needs parentheses, since it could be read in two ways. `#` starts
 a comment, and line breaks only matter in the rule that follows.
 
+`except` leaves out accounts, and `6000..6999 in 100..199 except 150` could be meant to leave out
+department 150. So on a term that has a filter, an `except` is refused if it's followed directly by:
+- a department's or a group's name, quoted or not, even if it's also a line's; or
+- a number or a range that includes the value of a numbered department.
+
+Write `except (150)` to exclude accounts, or `(6000..6999 in 100..199) not in 150` to leave out
+departments. On a term with no filter of its own, what follows `except` is always accounts or a line.
+
 `4000 - 4999` could be meant as a range, so it's refused: write `4000..4999` for the range, or
 `4000 - (4999)` to subtract. A `-` between two unquoted numbers is refused when all of these are
 true:
@@ -164,6 +172,9 @@ Proved:
 - **A group's or a filter's list** stands for just the departments that it reaches, however the
   groups nest or overlap. A range takes just the numbered departments with values between its ends,
   however many digits they have.
+- **An `except` after a filter.** In an accepted file, no term that has a filter, at any depth, has
+  an `except` followed directly by a department's or a group's name, or by accounts that include a
+  department's number. That other exclusions are accepted is only tested.
 - **The differences.** Every pair that differs is in exactly one region. Every pair in a region does
   differ, and has the weights given for it.
 - **What `expand` finds.** Every pair that a line counts is in exactly one region, with its weight,

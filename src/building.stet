@@ -8,6 +8,7 @@ const right_side = "the right side"
 fn build(text: Str, file: File) -> Statement {
   claim if succeeds { result.means(file) }
   claim if succeeds { runs.are_links(result.run_links, result.departments) }
+  claim if succeeds { meaning.has_clear_exclusions(file) }
 
   var builder = Builder {
     text,
@@ -16,6 +17,7 @@ fn build(text: Str, file: File) -> Statement {
     lines: Names.new(text, "line", file.definitions.map(definition => definition.name)),
   }
 
+  builder.directory.refuse_unclear_exclusions(file)
   builder.add_lines(file.definitions)
   checks = builder.add_checks(file.equations)
   spec built = builder
@@ -234,7 +236,7 @@ fn Builder.lines_used(self, terms: [Term]) -> List<Int> {
   for term in terms {
     used.append(@lines_in(term.operand))
     for restriction in term.restrictions {
-      if restriction.condition is :except(excluded) { used.append(@lines_in(excluded)) }
+      if restriction.condition is :except(excluded, _) { used.append(@lines_in(excluded)) }
     }
   }
 
@@ -344,7 +346,7 @@ fn Builder.add_term(edit self, term: Term, scope: Scope) -> NodeId {
     node: Node = match restriction.condition {
       :only_in(members) => :filtered(id, Filter { listed: @listed(members) })
       :not_in(members) => :filtered(id, Filter { listed: @listed(members), is_negated: true })
-      :except(excluded) => :combined(:without, id, @add_operand(excluded, term, scope))
+      :except(excluded, _) => :combined(:without, id, @add_operand(excluded, term, scope))
     }
 
     id = @add(

@@ -47,12 +47,14 @@ spec fn Directory.agrees(self, point: Point, department: Department) -> Bool {
     }
 }
 
-fn Directory.new(text: Str, file: File) -> Directory {
-  claim if succeeds {
-    are_positions(result.departments.positions, file.departments)
-      and are_positions(result.groups.positions, file.groups.map(group => group.name))
-  }
+// It has just the file's departments and groups.
+spec fn Directory.is_of(self, file: File) -> Bool {
+  are_positions(@departments.positions, file.departments)
+    and are_positions(@groups.positions, file.groups.map(group => group.name))
+}
 
+fn Directory.new(text: Str, file: File) -> Directory {
+  claim if succeeds { result.is_of(file) }
   claim if succeeds {
     every point: Point, department: Department {
       if result.places(point, department) {
@@ -237,11 +239,18 @@ fn Directory.between(self, first: Name, last: Name) -> BitSet {
     }
   }
 
-  start = @numbered.partition_point(entry => is_less(entry.number, first.text))
-  end = @numbered.partition_point(entry => not is_less(last.text, entry.number))
-  if start >= end {
+  taken = @numbered_between(first.text, last.text)
+  if taken.is_empty() {
     fail mistake(@text, first, "there's no department in this range")
   }
 
-  BitSet.of(@numbered[start..end].map(entry => entry.department))
+  BitSet.of(taken.map(entry => entry.department))
+}
+
+fn Directory.numbered_between(self, first: Str, last: Str) -> [Numbered] {
+  from self
+
+  start = @numbered.partition_point(entry => is_less(entry.number, first))
+  end = @numbered.partition_point(entry => not is_less(last, entry.number))
+  if start < end { @numbered[start..end] } else { [] }
 }

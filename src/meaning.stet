@@ -44,7 +44,7 @@ pub spec fn Point.is_left_out_by(self, restriction: Restriction) -> Bool {
   match restriction.condition {
     :only_in(members) => not @is_in(members)
     :not_in(members) => @is_in(members)
-    :except(excluded) => @operand_weight(excluded) != 0
+    :except(excluded, _) => @operand_weight(excluded) != 0
   }
 }
 
@@ -124,7 +124,7 @@ pub spec fn is_clear(term: Term, file: File) -> Bool {
   }
 
   is_clear_inside(term.operand, file) and every restriction in term.restrictions {
-    if restriction.condition is :except(excluded) {
+    if restriction.condition is :except(excluded, _) {
       is_clear_inside(excluded, file) and not (has_filter and is_like_departments(excluded, file))
     }
   }

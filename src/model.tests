@@ -124,14 +124,33 @@ fn Maker.formula(edit self, depth: Int) -> List<Term> {
 
 fn Maker.term(edit self, depth: Int) -> Term {
   var restrictions = List<Restriction>()
-  if @departments > 0 and @rng.below(3) == 0 {
+  has_filter = @departments > 0 and @rng.below(3) == 0
+  if has_filter {
     listed = List.filled_by(1 + @rng.below(2), _ => @member())
     restrictions.push(if @rng.below(2) == 0 { :only_in(listed) } else { :not_in(listed) })
   }
 
-  for _ in 0..[0, 0, 0, 0, 1, 2][@rng.below(6)] { restrictions.push(:except(@operand(depth))) }
+  for _ in 0..[0, 0, 0, 0, 1, 2][@rng.below(6)] {
+    var excluded = @operand(depth)
+    if has_filter and @is_like_departments(excluded) {
+      excluded = :group([Term { sign: 1, operand: excluded, restrictions: [] }])
+    }
+
+    restrictions.push(:except(excluded))
+  }
 
   Term { sign: if @rng.below(3) == 0 { -1 } else { 1 }, operand: @operand(depth), restrictions }
+}
+
+// After a filter's `except`, such an operand needs parentheses.
+fn Maker.is_like_departments(self, operand: Operand) -> Bool {
+  match operand {
+    :accounts(first, last) => department_spellings[..@departments].any(name => {
+      is_between(name, "{blocks[first].first}", "{blocks[last].last}")
+    })
+    :line(line) => @groups.any(group => group.name == line_names[line])
+    :group(_) => false
+  }
 }
 
 fn Maker.member(edit self) -> Member {

@@ -31,13 +31,16 @@ pub fn Operand.label(self) -> Text? {
 // A filter or an exclusion.
 pub data Restriction { offset: Size, condition: Condition }
 
-pub type Condition = only_in(List<Member>) | not_in(List<Member>) | except(Operand)
+pub type Condition =
+  | only_in(List<Member>)
+  | not_in(List<Member>)
+  | except(Operand, operand_offset: Size)
 
 pub fn Condition.label(self) -> Text {
   match self {
     :only_in(members) => "only in {listed(members)}"
     :not_in(members) => "not in {listed(members)}"
-    :except(excluded) => "except {excluded.label() else "(...)"}"
+    :except(excluded, _) => "except {excluded.label() else "(...)"}"
   }
 }
 
@@ -173,7 +176,10 @@ fn parse_restrictions(edit input: Scanner) -> List<Restriction> {
   loop {
     offset = token_offset(edit input)
     if not eat_keyword(edit input, "except") { break }
-    restrictions.push(Restriction { offset, condition: :except(parse_operand(edit input)) })
+
+    operand_offset = token_offset(edit input)
+    excluded = parse_operand(edit input)
+    restrictions.push(Restriction { offset, condition: :except(excluded, operand_offset) })
   }
 
   // Readers of `A except B in Sales` disagree about what the filter applies to.

@@ -17,7 +17,7 @@ test "a formula may run over several lines, with comments" {
   expect terms[1].operand is :line(name) and name.text == "Rückgaben"
   expect terms[1].restrictions[0].condition is :only_in(members)
     and members.map(member => member.label()) == ["Sales", "200"]
-  expect terms[1].restrictions[1].condition == :except(:accounts(Range { first: 15, last: 15 }))
+  expect terms[1].restrictions[1].condition == :except(:accounts(Range { first: 15, last: 15 }), 68)
 }
 
 test "a name may begin with a keyword or a digit" {

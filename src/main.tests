@@ -146,6 +146,63 @@ test "`kept out` rows of one line of the file go from left to right" with scenar
   expect_run("check in", text, CommandResult { exit_code: 1, stdout })
 }
 
+test "an omission names the line with the gap, though another department's has the accounts"
+    with scenarios {
+  text = """
+    departments Sales, Plant
+    line S = (6000..6799 + 6900..6999) in Sales
+    line P = 6000..6999 in Plant
+    check S + P = 6000..6999
+    """
+  stdout = """
+    in:4: NOT EQUAL: the left side and 6000..6999
+
+      Omission: accounts 6800..6899 in Sales
+        the left side has weight 0
+          in:3: kept out: P takes 6000..6999 only in Plant
+          in:2: nearest below: S adds 6000..6799
+          in:2: nearest above: S adds 6900..6999
+        6000..6999 has weight +1
+          in:4: the right side adds 6000..6999
+
+    1 check: 0 equal, 1 not equal
+
+    """
+  expect_run("check in", text, CommandResult { exit_code: 1, stdout })
+}
+
+test "a range is only nearest for the departments that it serves" with scenarios {
+  text = """
+    departments Sales, Plant
+    line Shared = 6000..6499
+    line S = 6000..6299 in Sales
+    line Costs = S + Shared in Plant + 6900..6999
+    check Costs = 6000..6999
+    """
+  stdout = """
+    in:5: NOT EQUAL: Costs and 6000..6999
+
+      Omission: accounts 6300..6899 in Sales
+        Costs has weight 0
+          in:4: kept out: Costs takes Shared only in Plant
+          in:3: nearest below: S adds 6000..6299
+          in:4: nearest above: Costs adds 6900..6999
+        6000..6999 has weight +1
+          in:5: the right side adds 6000..6999
+
+      Omission: accounts 6500..6899 in Plant
+        Costs has weight 0
+          in:2: nearest below: Shared adds 6000..6499
+          in:4: nearest above: Costs adds 6900..6999
+        6000..6999 has weight +1
+          in:5: the right side adds 6000..6999
+
+    1 check: 0 equal, 1 not equal
+
+    """
+  expect_run("check in", text, CommandResult { exit_code: 1, stdout })
+}
+
 test "a formula is named as it has to be written, with its quotes" with scenarios {
   text = """
     line "Cost of sales" = 5000..5999
@@ -357,6 +414,7 @@ test "a `kept out` row gives a list's groups and ranges as they're written" with
         in the chart: 6800 Rent
         Costs has weight 0
           in:4: kept out: Direct takes 6000..6999 only in Plants, 001..099
+          in:5: nearest below: Admin adds 6000..6799
         6000..6999 has weight +1
           in:7: the right side adds 6000..6999
 
@@ -444,6 +502,7 @@ test "a difference's run is a range, but a `kept out` row's is as it's written" 
         Costs has weight 0
           in:2: kept out: Plants takes 6000..6999 only in 100, 110, 120
           in:4: kept out: Admin takes 6000..6999 only in HQ
+          in:3: nearest below: Stores adds 6000..6799
         6000..6999 has weight +1
           in:6: the right side adds 6000..6999
 

@@ -4,7 +4,7 @@ part proofs/findings
 import ./comparison { Difference, Sides, are_longest }
 import ./coverage { Account, Coverage, Operator, Range }
 import ./formulas { Department, Formulas, Node, NodeId }
-import ./routes { brings_in, gets_into, is_on_route }
+import ./routes { are_nearest, brings_in, gets_into, is_on_route }
 import ./statement { Statement }
 
 // Why one side of a check has its weight in a region.
@@ -33,6 +33,21 @@ pub spec fn Causes.names_sources(self, all: Formulas, side: NodeId, region: Diff
   }
 }
 
+// A side whose weight is 0 has the nearest ranges that serve the region, and no other side has any.
+pub spec fn Causes.names_nearest(
+  self,
+  all: Formulas,
+  side: NodeId,
+  region: Difference,
+  weight: Int,
+) -> Bool {
+  if weight == 0 {
+    are_nearest(@range_below, @range_above, all, side, region)
+  } else {
+    @range_below is none and @range_above is none
+  }
+}
+
 pub spec fn are_explained(
   differences: [Difference],
   found: [Finding],
@@ -43,6 +58,8 @@ pub spec fn are_explained(
     finding.difference == differences[at]
       and finding.left.names_sources(all, sides.left, differences[at])
       and finding.right.names_sources(all, sides.right, differences[at])
+      and finding.left.names_nearest(all, sides.left, differences[at], differences[at].span.left)
+      and finding.right.names_nearest(all, sides.right, differences[at], differences[at].span.right)
   }
 }
 

@@ -330,10 +330,31 @@ fn Sample.admits(self, term: Term, pair: Pair) -> Bool { @first_refusal(term, pa
 // The position of the first of a term's restrictions that leaves this pair out.
 fn Sample.first_refusal(self, term: Term, pair: Pair) -> Int? {
   term.restrictions.find_where(restriction => match restriction {
-    :only_in(listed) => not reaches(listed, pair.department)
-    :not_in(listed) => reaches(listed, pair.department)
+    :only_in(_) | :not_in(_) => is_filtered_out(restriction, pair.department)
     :except(excluded) => @total(excluded, pair) != 0
   })
+}
+
+fn is_filtered_out(restriction: Restriction, department: Int) -> Bool {
+  match restriction {
+    :only_in(listed) => not reaches(listed, department)
+    :not_in(listed) => reaches(listed, department)
+    :except(_) => false
+  }
+}
+
+// The line numbers of the ranges from which this department passes every filter on some route up to
+// the formula.
+pub fn Sample.serving(self, terms: [Term], department: Int) -> List<Int> {
+  var found = List<Int>()
+  for term in terms {
+    if term.restrictions.any(restriction => is_filtered_out(restriction, department)) { continue }
+
+    if term.operand is :accounts(_, _) { found.push(term.line_number) }
+    found.append(@serving(@terms_in(term.operand), department))
+  }
+
+  found
 }
 
 // The line numbers of the ranges and subtotals on every route by which this pair gets into the

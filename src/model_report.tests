@@ -228,7 +228,8 @@ fn Side.rows(self, sample: Sample, region: Region, weight: Int) -> List<Text> {
     rows.push(mention.barrier_row(barrier))
   }
 
-  rows + nearest_rows(mentions, run)
+  serving = region.departments.flat_map(department => sample.serving(@terms, department))
+  rows + nearest_rows(mentions.filter(mention => serving.has(mention.term.line_number)), run)
 }
 
 fn nearest_rows(mentions: [Mention], run: Run) -> List<Text> {

@@ -1,6 +1,6 @@
-// What it means for a term to bring an account in. This is only for claims.
+// What it means for a term to bring an account in, or to serve a region. This is only for claims.
 import ./comparison { Difference }
-import ./coverage { Account }
+import ./coverage { Account, Range }
 import ./formulas { Department, Formulas, NodeId }
 
 // A range has the account, and no filter or exclusion on the way up to this node leaves it out.
@@ -55,6 +55,70 @@ pub spec fn brings_in(all: Formulas, top: NodeId, id: NodeId, region: Difference
   any account: Account, department: Department {
     region.has(account, department) and is_on_route(all, top, id, account, department)
   }
+}
+
+// The department passes every filter on some route from the node `id` up to the node `top`.
+// Exclusions play no part in that.
+pub spec fn passes_filters(all: Formulas, top: NodeId, id: NodeId, department: Department) -> Bool {
+  decreases top
+
+  node = all.nodes.get(top) else return false
+  id == top or match node {
+    :nothing | :accounts(_) => false
+    :subtotal(inner) | :combined(:without, inner, _) => passes_filters(all, inner, id, department)
+    :filtered(inner, filter) => {
+      filter.listed.has(department) != filter.is_negated
+        and passes_filters(all, inner, id, department)
+    }
+    :combined(:plus | :minus, left, right) => {
+      passes_filters(all, left, id, department) or passes_filters(all, right, id, department)
+    }
+  }
+}
+
+// The accounts of the node `id`, if it's a range that serves any of these departments on the side.
+pub spec fn serving_range(
+  all: Formulas,
+  side: NodeId,
+  id: NodeId,
+  departments: [Department],
+) -> Range? {
+  some(:accounts(range)) = all.nodes.get(id) else return none
+  serves = any department in departments { passes_filters(all, side, id, department) }
+  if serves { range } else { none }
+}
+
+// Of the side's ranges that serve the region, these are the nearest below it and above it. There's
+// neither if one that serves it has any of its accounts.
+pub spec fn are_nearest(
+  below: NodeId?,
+  above: NodeId?,
+  all: Formulas,
+  side: NodeId,
+  region: Difference,
+) -> Bool {
+  (accounts, departments) = (region.span.accounts, region.departments)
+  is_in_gap = every id: NodeId {
+    if serving_range(all, side, id, departments) is some(range) {
+      range.last < accounts.first or accounts.last < range.first
+    }
+  }
+
+  if not is_in_gap { return below is none and above is none }
+
+  lower = if below is some(id) { serving_range(all, side, id, departments) } else { none }
+  higher = if above is some(id) { serving_range(all, side, id, departments) } else { none }
+  (below is none or (lower is some(range) and range.last < accounts.first))
+    and (above is none or (higher is some(range) and accounts.last < range.first))
+    and every id: NodeId {
+      if serving_range(all, side, id, departments) is some(range) {
+        if range.last < accounts.first {
+          lower is some(nearest) and range.last <= nearest.last
+        } else {
+          higher is some(nearest) and nearest.first <= range.first
+        }
+      }
+    }
 }
 
 // Whatever a formula counts was brought in by a range that has it.

@@ -24,6 +24,7 @@
 12. Apart from printing runs as ranges, groups and ranges of departments change nothing that `check`
     and `expand` print for an accepted file that has none, even if it uses `group` as a name.
 13. An `except` after a filter never quietly takes a department for an account or a line.
+14. A range shown as nearest always serves the region.
 
 ## Other rules
 - The departments are a closed list: equality is over those that the file declares, used or not.
@@ -66,9 +67,8 @@
 - If a side's weight is 0, each filter or exclusion that stops part of the region is listed as
   `kept out`, at the line of its `in`, `not` or `except`. A side's `kept out` rows are in the
   order in which those words are written: by line, then from left to right.
-- The nearest ranges are shown only if no range of that side has any of the region's accounts. Of
-  two below that end together the wider is shown, and any other tie goes to the one that's reached
-  first.
+- Of two nearest ranges below that end together the wider is shown. Any other tie goes to the one
+  that's reached first, even by a route that doesn't serve the region.
 - Files are UTF-8, with or without a byte-order mark, and their lines end in LF or CR LF. In a
   statement, any other line break, control character (but a tab) or direction mark is refused, even
   in a comment, where it could hide a check. That includes a form feed.

@@ -125,6 +125,11 @@ Two of the example's three differences:
         6000..6999 has weight +1
           examples/income.txt:13: the right side adds 6000..6999
 
+Where a side's weight is 0, its last rows are the nearest ranges below and above that serve the
+region, unless one that serves it has any of its accounts. A range *serves* a region if at least one
+of the region's departments passes every filter on some route from that range up to the side.
+Exclusions play no part in that.
+
 In `check` and `expand`, a region is in "every department", or else its list is shortened:
 1. The groups of two or more departments are tried, largest first, and in the order of their
    definitions on a tie.
@@ -190,6 +195,9 @@ Proved:
   the region into that side, past its filters and exclusions, even if another term cancels them. A
   side whose weight isn't 0 always has such a range. That these are the terms as you wrote them,
   with the right words and line numbers, is only tested.
+- **The nearest ranges** serve the region, and no range that serves it is nearer. They're found just
+  when the side's weight is 0 and no range that serves the region has any of its accounts. Which of
+  two equally near ones is shown is only tested.
 - **The characters.** An accepted statement has no direction mark, no Unicode line or
   paragraph separator, and no control character but tab, LF and CR. That a CR needs an LF after it
   is only tested. Other invisible characters, such as a zero-width space, are accepted in quotes and
@@ -197,8 +205,8 @@ Proved:
 
 Only tested:
 - Parsing, and the wording and layout of all that's printed, including "equal" and "NOT EQUAL".
-- The order of the terms, the `kept out` rows, the nearest ranges, the chart's accounts, which
-  groups and ranges shorten a list, and the rows of `groups`.
+- The order of the terms, the `kept out` rows, the chart's accounts, which groups and ranges
+  shorten a list, and the rows of `groups`.
 - That a mistake is refused with its place, by examples and by putting mistakes among the terms of
   random statements. The rule for `-` is tried on combinations of its neighbors, places and layouts.
 - Reading the arguments and the chart, starting `expand` or `groups` when you ask for it, choosing

@@ -3,8 +3,9 @@ part proofs/findings
 
 import ./comparison { Difference, Sides, are_longest }
 import ./coverage { Account, Coverage, Operator, Range }
-import ./formulas { Department, Formulas, Node, NodeId }
-import ./routes { are_nearest, brings_in, gets_into, is_on_route }
+import ./formulas { Department, Formulas, Node, NodeId, in_reading_order }
+import ./gaps { Gap, RangeNode, Ranges }
+import ./routes { brings_in, gets_into, is_on_route }
 import ./statement { Statement }
 
 // Why one side of a check has its weight in a region.
@@ -16,9 +17,9 @@ pub data Causes {
   // If the weight is 0, the filters and exclusions that stop any of them, in no set order.
   barriers: List<NodeId> = [],
 
-  // If none of the side's ranges has the accounts, the ranges that they fall between.
-  range_below: NodeId? = none,
-  range_above: NodeId? = none,
+  // If the weight is 0 and no range that serves the region has any of its accounts, the nearest
+  // that do serve it.
+  gap: Gap = Gap {},
 }
 
 pub data Finding { difference: Difference, left: Causes, right: Causes }
@@ -33,21 +34,6 @@ pub spec fn Causes.names_sources(self, all: Formulas, side: NodeId, region: Diff
   }
 }
 
-// A side whose weight is 0 has the nearest ranges that serve the region, and no other side has any.
-pub spec fn Causes.names_nearest(
-  self,
-  all: Formulas,
-  side: NodeId,
-  region: Difference,
-  weight: Int,
-) -> Bool {
-  if weight == 0 {
-    are_nearest(@range_below, @range_above, all, side, region)
-  } else {
-    @range_below is none and @range_above is none
-  }
-}
-
 pub spec fn are_explained(
   differences: [Difference],
   found: [Finding],
@@ -58,8 +44,8 @@ pub spec fn are_explained(
     finding.difference == differences[at]
       and finding.left.names_sources(all, sides.left, differences[at])
       and finding.right.names_sources(all, sides.right, differences[at])
-      and finding.left.names_nearest(all, sides.left, differences[at], differences[at].span.left)
-      and finding.right.names_nearest(all, sides.right, differences[at], differences[at].span.right)
+      and finding.left.gap.is_right(all, sides.left, differences[at], differences[at].span.left)
+      and finding.right.gap.is_right(all, sides.right, differences[at], differences[at].span.right)
   }
 }
 
@@ -236,10 +222,13 @@ fn Inquiry.findings(self, all: Formulas) -> List<Finding> {
   proved require @is_sound(all) and every department: Department { @has_searched(all, department) }
   claim are_explained(@differences, result, all, Sides { left: @left.root, right: @right.root })
 
+  left_gaps = gaps.find(all, @left.root, @differences, @differences.map(found => found.span.left))
+  right_gaps =
+    gaps.find(all, @right.root, @differences, @differences.map(found => found.span.right))
   List.filled_by(@differences.size, at => Finding {
     difference: @differences[at],
-    left: @trails[at].0.causes(all, @left),
-    right: @trails[at].1.causes(all, @right),
+    left: @trails[at].0.causes(all, @left, left_gaps[at]),
+    right: @trails[at].1.causes(all, @right, right_gaps[at]),
   })
 }
 
@@ -286,58 +275,38 @@ fn combine_sets(operator: Operator, left: Coverage, right: Coverage) -> Frozen<C
 }
 
 // One side of a check, with the ranges that it may count and whatever may keep them out.
-type Side {
-  root: NodeId,
-  ranges: List<RangeNode> = [],    // in order of their first accounts
-  furthest: List<RangeNode> = [],  // for each of those, the one up to there that ends last
-  gates: List<Gate> = [],
-}
-
-data RangeNode { id: NodeId, range: Range }
+type Side { root: NodeId, ranges: Ranges = Ranges.new([]), gates: List<Gate> = [] }
 
 // A filter or an exclusion, and the node that it's applied to.
 data Gate { id: NodeId, inner: NodeId }
 
 fn Side.new(all: Formulas, root: NodeId) -> Side {
-  claim result.root == root and result.is_ordered() and result.has_all_ranges(all)
+  claim result.root == root and result.has_all_ranges(all)
 
-  var side = Side { root }
+  var ranges = List<RangeNode>(), gates = List<Gate>()
   ids = in_reading_order(all.nodes, root, _ => true)
   for at, id in ids {
     invariant every done in ids[..at] {
-      if all.nodes.get(done) is some(:accounts(range)) {
-        side.ranges.has(RangeNode { id: done, range })
-      }
+      if all.nodes.get(done) is some(:accounts(range)) { ranges.has(RangeNode { id: done, range }) }
     }
 
     match all.nodes[id] {
-      :accounts(range) => side.ranges.push(RangeNode { id, range })
-      :filtered(inner, _) | :combined(:without, inner, _) => side.gates.push(Gate { id, inner })
+      :accounts(range) => ranges.push(RangeNode { id, range })
+      :filtered(inner, _) | :combined(:without, inner, _) => gates.push(Gate { id, inner })
       :nothing | :subtotal(_) | :combined(:plus | :minus, _, _) => {}
     }
   }
 
   prove every account: Account, department: Department {
     if gets_into(all, root, account, department) {
-      any node in side.ranges { node.range.has(account) }
+      any node in ranges { node.range.has(account) }
     }
   } by {
     routes.every_weight_has_a_source(all, root, account, department)
     routes_are_listed(all, ids, root, account, department)
   }
 
-  side.ranges.sort_by(node => node.range.first)
-  for at, node in side.ranges {
-    invariant side.furthest.size == at
-    invariant every j in 0..at {
-      every i in 0..=j { side.ranges[i].range.last <= side.furthest[j].range.last }
-    }
-
-    leader = side.furthest.last() else node
-    side.furthest.push(if node.range.last > leader.range.last { node } else { leader })
-  }
-
-  side
+  Side { root, ranges: Ranges.new(ranges), gates }
 }
 
 // What's known about one side of one difference, from the departments searched so far.
@@ -348,27 +317,23 @@ type Trail {
   barriers: Set<NodeId> = Set(),
 }
 
-// A weight of 0 is `in_gap` if none of the side's ranges has the accounts, and otherwise `dropped`.
-type Standing = counted | dropped | in_gap(below: NodeId?, above: NodeId?)
+// A weight of 0 is `absent` if none of the side's ranges has the accounts, and otherwise `dropped`.
+type Standing = counted | dropped | absent
 
 fn Trail.new(side: Side, accounts: Range, weight: Int) -> Trail {
-  proved require side.is_ordered()
   claim result.accounts == accounts and result.on_routes.is_empty()
-  claim if result.standing is :in_gap(..) {
-    every node in side.ranges {
+  claim if result.standing is :absent {
+    every node in side.ranges.nodes {
       node.range.last < accounts.first or accounts.last < node.range.first
     }
   }
 
   if weight != 0 { return Trail { accounts, standing: :counted } }
 
-  started = side.ranges.partition_point(node => node.range.first <= accounts.last)
-  below = side.furthest[..started].last()
-  if below is some(node) and node.range.last >= accounts.first {
-    return Trail { accounts, standing: :dropped }
+  Trail {
+    accounts,
+    standing: if side.ranges.gap_around(accounts) is none { :dropped } else { :absent },
   }
-
-  Trail { accounts, standing: :in_gap(below?.id, side.ranges.get(started)?.id) }
 }
 
 fn Trail.search(edit self, reach: Reach, side: Side) {
@@ -392,7 +357,7 @@ fn Trail.search(edit self, reach: Reach, side: Side) {
       @find_sources(reach, side)
       @find_barriers(reach, side)
     }
-    :in_gap(..) => {}
+    :absent => {}
   }
 }
 
@@ -480,7 +445,8 @@ fn Trail.find_barriers(edit self, reach: Reach, side: Side) {
   }
 }
 
-fn Trail.causes(self, all: Formulas, side: Side) -> Causes {
+fn Trail.causes(self, all: Formulas, side: Side, gap: Gap) -> Causes {
+  claim result.gap == gap
   claim every region: Difference {
     if @is_sound(all, side.root, region)
         and every department in region.departments { @has_traced(all, side.root, department) } {
@@ -488,7 +454,7 @@ fn Trail.causes(self, all: Formulas, side: Side) -> Causes {
     }
   }
 
-  if @standing is :in_gap(below, above) { return Causes { range_below: below, range_above: above } }
+  if @standing is :absent { return Causes { gap } }
 
   ids = in_reading_order(all.nodes, side.root, id => @on_routes.has(id))
   prove every id: NodeId, account: Account, department: Department {
@@ -504,33 +470,6 @@ fn Trail.causes(self, all: Formulas, side: Side) -> Causes {
   Causes {
     sources: ids.filter(id => all.nodes[id] is :accounts(_) | :subtotal(_)),
     barriers: @barriers.keys(),
+    gap,
   }
-}
-
-// Lists a side's nodes once each, depth first, going only through those that are wanted.
-fn in_reading_order(nodes: [Node], side: NodeId, is_wanted: fn(NodeId) -> Bool) -> List<NodeId> {
-  claim every id in result { is_wanted(id) and id < nodes.size }
-  claim if is_wanted(side) { result.has(side) }
-  claim every id in result {
-    every inner: NodeId {
-      if nodes[id].is_fed_by(inner) and is_wanted(inner) { result.has(inner) }
-    }
-  }
-
-  var pending: List<NodeId> = [side], listed = Set<NodeId>()
-  while pending.pop() is some(id) {
-    invariant every done in listed { is_wanted(done) and done < nodes.size }
-    invariant if is_wanted(side) { listed.has(side) or pending.has(side) }
-    invariant every done in listed {
-      every inner: NodeId {
-        if nodes[done].is_fed_by(inner) and is_wanted(inner) {
-          listed.has(inner) or pending.has(inner)
-        }
-      }
-    }
-
-    if is_wanted(id) and listed.add(id) { pending.append(nodes[id].contributors().reversed()) }
-  }
-
-  listed.keys()
 }

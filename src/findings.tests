@@ -86,13 +86,36 @@ test "a difference names just the terms that the model does" {
   }
 }
 
+// The left side's nearest ranges in each difference.
+fn neighbors(loaded: Statement) -> List<Text> {
+  first_findings(loaded).map(finding => {
+    found = [finding.left.gap.below, finding.left.gap.above].filter_map(node => node?.id)
+    descriptions(loaded, found).join(" and ")
+  })
+}
+
 test "a gap shows the nearest ranges that the side counts, and not those that it excludes" {
   loaded =
     statement.read("line A = 40..49 + B + 10..19 except 35  line B = 20..29  check A = 0..59")
-  neighbors = first_findings(loaded).map(finding => {
-    found = [finding.left.range_below, finding.left.range_above].filter_map(id => id)
-    descriptions(loaded, found).join(" and ")
-  })
+  expect neighbors(loaded) == ["A adds 10..19", "B adds 20..29 and A adds 40..49", "A adds 40..49"]
+}
 
-  expect neighbors == ["A adds 10..19", "B adds 20..29 and A adds 40..49", "A adds 40..49"]
+test "a range serves a region if one department passes all the filters on one route" {
+  (formula, nearest) = each(
+    ("Low in A", "Low adds 3"),
+    ("Low in C", "T adds 1"),
+    ("(Low in A) in B", "T adds 1"),
+    ("Low in C + Low not in B, C", "Low adds 3"),
+    ("Low except 3", "Low adds 3"),
+    ("Low in C + 3 + Low in A", "Low adds 3"),  // A tie goes to the first that any route reaches.
+    ("Low + 3..5 in C", "Low adds 3"),
+    ("Low + 5 in B except 5", ""),
+  )
+  loaded = statement.read("""
+    departments A, B, C
+    line Low = 3
+    line T = 1 + {formula}
+    check T = T + 5 in A, B
+    """)
+  expect neighbors(loaded) == [nearest]
 }

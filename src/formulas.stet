@@ -161,3 +161,35 @@ pub fn Formulas.expand(self, department: Department) -> List<Frozen<Coverage>> {
 
   expanded
 }
+
+// Lists a side's nodes once each, depth first, going only through those that are wanted.
+pub fn in_reading_order(
+  nodes: [Node],
+  side: NodeId,
+  is_wanted: fn(NodeId) -> Bool,
+) -> List<NodeId> {
+  claim every id in result { is_wanted(id) and id < nodes.size }
+  claim if is_wanted(side) { result.has(side) }
+  claim every id in result {
+    every inner: NodeId {
+      if nodes[id].is_fed_by(inner) and is_wanted(inner) { result.has(inner) }
+    }
+  }
+
+  var pending: List<NodeId> = [side], listed = Set<NodeId>()
+  while pending.pop() is some(id) {
+    invariant every done in listed { is_wanted(done) and done < nodes.size }
+    invariant if is_wanted(side) { listed.has(side) or pending.has(side) }
+    invariant every done in listed {
+      every inner: NodeId {
+        if nodes[done].is_fed_by(inner) and is_wanted(inner) {
+          listed.has(inner) or pending.has(inner)
+        }
+      }
+    }
+
+    if is_wanted(id) and listed.add(id) { pending.append(nodes[id].contributors().reversed()) }
+  }
+
+  listed.keys()
+}

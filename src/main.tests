@@ -94,6 +94,7 @@ test "an omission shows the filter, the exclusion or the subtraction that caused
           in:3: the left side adds 10..29
         Total has weight 0
           in:2: kept out: Total takes 20..29 only in A
+          in:2: nearest below: Total adds 10..19
 
     1 check: 0 equal, 1 not equal
 

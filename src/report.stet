@@ -95,8 +95,8 @@ fn Report.side(self, label: Str, weight: Int, causes: Causes) -> Text {
   for id in causes.sources { out.add(@term(id)) }
   barriers = causes.barriers.sorted_by(id => @statement.origins[id].offset)
   for id in barriers { out.add(@term(id, role: "kept out: ")) }
-  if causes.range_below is some(id) { out.add(@term(id, role: "nearest below: ")) }
-  if causes.range_above is some(id) { out.add(@term(id, role: "nearest above: ")) }
+  if causes.gap.below is some(node) { out.add(@term(node.id, role: "nearest below: ")) }
+  if causes.gap.above is some(node) { out.add(@term(node.id, role: "nearest above: ")) }
   out
 }
 

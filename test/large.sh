@@ -87,3 +87,14 @@ awk 'BEGIN {
 expect_rows runs 1 '^  Omission: account 1 in 10000\.\.19999$'
 "$PROGRAM" expand runs > out
 grep -qxF '  +1 account 1 in 0..499, 500, 501..9999, 0500' out
+
+# 20,000 omissions in each of two departments, among the other department's ranges.
+awk 'BEGIN {
+  print "departments A, B  line Even ="
+  for (i = 0; i <= 20000; i++) print "+ " i * 10 ".." i * 10 + 8
+  print "line Odd ="
+  for (i = 0; i <= 20000; i++) print "+ " i * 10 + 5 ".." i * 10 + 13
+  print "check Even in A + Odd in B = 0..200008 in A + 5..200013 in B"
+}' > interleaved
+expect_rows interleaved 20000 'nearest below: Even adds'
+expect_rows interleaved 20000 'nearest above: Odd adds'

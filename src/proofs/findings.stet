@@ -162,19 +162,10 @@ proof fn step_loses_nothing(
   }
 }
 
-spec fn Side.is_ordered(self) -> Bool {
-  @furthest.size == @ranges.size and every j, later in @ranges {
-    every i in 0..=j {
-      @ranges[i].range.first <= later.range.first
-        and @ranges[i].range.last <= @furthest[j].range.last
-    }
-  }
-}
-
 spec fn Side.has_all_ranges(self, all: Formulas) -> Bool {
   every account: Account, department: Department {
     if gets_into(all, @root, account, department) {
-      any node in @ranges { node.range.has(account) }
+      any node in @ranges.nodes { node.range.has(account) }
     }
   }
 }
@@ -221,7 +212,7 @@ proof fn routes_are_listed(
 spec fn Trail.is_sound(self, all: Formulas, root: NodeId, region: Difference) -> Bool {
   @accounts == region.span.accounts
     and (every id in @on_routes { brings_in(all, root, id, region) })
-    and if @standing is :in_gap(..) {
+    and if @standing is :absent {
       every account: Account, department: Department {
         not (@accounts.has(account) and gets_into(all, root, account, department))
       }

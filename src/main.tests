@@ -147,6 +147,61 @@ test "`kept out` rows of one line of the file go from left to right" with scenar
   expect_run("check in", text, CommandResult { exit_code: 1, stdout })
 }
 
+// Each department has a term of its own, and the first one's has an exclusion.
+fn costs_by_department(departments: [Str]) -> Text {
+  terms = departments[1..].map(name => "  + 6000..6999 in {name}\n").join("")
+  """
+    departments {departments.join(", ")}
+    line Costs = 6000..6999 in {departments[0]} except 6500
+    {terms}check Costs = 6000..6999
+    """
+}
+
+test "eleven filters' `kept out` rows become one, after the exclusion's" with scenarios {
+  stdout = """
+    in:14: NOT EQUAL: Costs and 6000..6999
+
+      Omission: account 6500 in A
+        Costs has weight 0
+          in:2: kept out: Costs takes 6000..6999 except 6500
+          kept out: by 11 department filters
+        6000..6999 has weight +1
+          in:14: the right side adds 6000..6999
+
+    1 check: 0 equal, 1 not equal
+
+    """
+  text = costs_by_department("A B C D E F G H I J K L".words().list())
+  expect_run("check in", text, CommandResult { exit_code: 1, stdout })
+}
+
+test "ten filters keep their `kept out` rows" with scenarios {
+  stdout = """
+    in:13: NOT EQUAL: Costs and 6000..6999
+
+      Omission: account 6500 in A
+        Costs has weight 0
+          in:2: kept out: Costs takes 6000..6999 except 6500
+          in:3: kept out: Costs takes 6000..6999 only in B
+          in:4: kept out: Costs takes 6000..6999 only in C
+          in:5: kept out: Costs takes 6000..6999 only in D
+          in:6: kept out: Costs takes 6000..6999 only in E
+          in:7: kept out: Costs takes 6000..6999 only in F
+          in:8: kept out: Costs takes 6000..6999 only in G
+          in:9: kept out: Costs takes 6000..6999 only in H
+          in:10: kept out: Costs takes 6000..6999 only in I
+          in:11: kept out: Costs takes 6000..6999 only in J
+          in:12: kept out: Costs takes 6000..6999 only in K
+        6000..6999 has weight +1
+          in:13: the right side adds 6000..6999
+
+    1 check: 0 equal, 1 not equal
+
+    """
+  text = costs_by_department("A B C D E F G H I J K".words().list())
+  expect_run("check in", text, CommandResult { exit_code: 1, stdout })
+}
+
 test "an omission names the line with the gap, though another department's has the accounts"
     with scenarios {
   text = """

@@ -98,3 +98,14 @@ awk 'BEGIN {
 }' > interleaved
 expect_rows interleaved 20000 'nearest below: Even adds'
 expect_rows interleaved 20000 'nearest above: Odd adds'
+
+# 300 departments, each with a line that excludes one account.
+awk 'BEGIN {
+  for (d = 0; d < 300; d++) {
+    print "departments " 1000 + d "  line D" d " = 4000..6999 in " 1000 + d " except " 4000 + d
+  }
+  print "check 4000..6999 ="
+  for (d = 0; d < 300; d++) print "+ D" d
+}' > excluding
+expect_rows excluding 300 '^      kept out: by 299 department filters$'
+expect_rows excluding 300 ': kept out: '

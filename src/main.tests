@@ -202,6 +202,37 @@ test "ten filters keep their `kept out` rows" with scenarios {
   expect_run("check in", text, CommandResult { exit_code: 1, stdout })
 }
 
+test "any mix of `kept out` rows keeps every exclusion, and at most ten filters" (seed: u32)
+    with scenarios {
+  var rng = random.new(seed)
+
+  // Each term has one row for keeping account 5 out of A, which ends like this. None serves A.
+  var terms = List<(Str, Str)>()
+  filters: List<(Str, Str)> = [("5 in B", "5 only in B"), ("5 not in A", "5 not in A")]
+  filter_count = rng.below(22)
+  for _ in 0..filter_count { terms.push(filters[rng.below(2)]) }
+  for _ in 0..rng.below(14) { terms.push(("(5 except 5) in B", "5 except 5")) }
+  rng.shuffle(edit terms)
+
+  var text = "departments A, B  line T = 4", rows = ""
+  for at, (term, ending) in terms {
+    text.add("\n+ {term}")
+    if filter_count <= 10 or term.contains("except") {
+      rows.add("      in:{at + 2}: kept out: T takes {ending}\n")
+    }
+  }
+
+  if filter_count > 10 {
+    rows.add("      kept out: by {filter_count} department filters\n")
+  }
+
+  text.add(each("\ncheck T = T + 5 in A", "\ncheck T + 5 in A = T"))
+  scenarios.run(main, autostart: false, files: [("in", text)], () => {
+    expect run_command("check in").stdout
+      .contains("    T has weight 0\n{rows}      in:1: nearest below: T adds 4\n")
+  })
+}
+
 test "an omission names the line with the gap, though another department's has the accounts"
     with scenarios {
   text = """

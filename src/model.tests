@@ -374,7 +374,7 @@ pub fn Sample.sources(self, terms: [Term], pair: Pair) -> List<Int> {
 }
 
 // A term, and the position and the place of one of its restrictions.
-pub data Barrier { term_line_number: Int, restriction: Int, place: Place }
+pub data Barrier { term_line_number: Int, restriction: Int, place: Place, is_filter: Bool }
 
 // The restrictions, at any depth, that this pair gets to and is then left out by.
 pub fn Sample.barriers(self, terms: [Term], pair: Pair) -> List<Barrier> {
@@ -384,7 +384,8 @@ pub fn Sample.barriers(self, terms: [Term], pair: Pair) -> List<Barrier> {
     if @first_refusal(term, pair) is some(restriction)
         and (has_account(term.operand, pair) or not @sources(inner, pair).is_empty()) {
       place = term.restriction_places[restriction]
-      found.push(Barrier { term_line_number: term.line_number, restriction, place })
+      is_filter = term.restrictions[restriction] is not :except(_)
+      found.push(Barrier { term_line_number: term.line_number, restriction, place, is_filter })
     }
 
     found.append(@barriers(inner, pair))

@@ -222,11 +222,16 @@ fn Side.rows(self, sample: Sample, region: Region, weight: Int) -> List<Text> {
 
   mentions = @mentions(sample, _ => true)
   barriers = Set.of(pairs.flat_map(pair => sample.barriers(@terms, pair))).keys()
+  filters = barriers.count(barrier => barrier.is_filter)
   for barrier in barriers.sorted_by(barrier => (barrier.place.line_number, barrier.place.column)) {
+    if barrier.is_filter and filters > 10 { continue }
+
     mention = mentions.first_where(other => other.term.line_number == barrier.term_line_number)
       else panic("a barrier is one of the side's terms")
     rows.push(mention.barrier_row(barrier))
   }
+
+  if filters > 10 { rows.push("      kept out: by {filters} department filters") }
 
   serving = region.departments.flat_map(department => sample.serving(@terms, department))
   rows + nearest_rows(mentions.filter(mention => serving.has(mention.term.line_number)), run)

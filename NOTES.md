@@ -64,9 +64,9 @@
 - A term is listed if it brings in any part of a region, even if another term cancels it. It's
   listed once, with each subtotal before its own terms. A side that only names a line starts at that
   line's terms.
-- If a side's weight is 0, each filter or exclusion that stops part of the region is listed as
-  `kept out`, at the line of its `in`, `not` or `except`. A side's `kept out` rows are in the
-  order in which those words are written: by line, then from left to right.
+- A filter's or an exclusion's `kept out` row is at the line of its `in`, `not` or `except`. A
+  side's rows are in the order in which those words are written: by line, then from left to right.
+  A filter has one row, and counts once toward the ten, however many routes go through it.
 - Of two nearest ranges below that end together the wider is shown. Any other tie goes to the one
   that's reached first, even by a route that doesn't serve the region.
 - Files are UTF-8, with or without a byte-order mark, and their lines end in LF or CR LF. In a

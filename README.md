@@ -125,7 +125,12 @@ Two of the example's three differences:
         6000..6999 has weight +1
           examples/income.txt:13: the right side adds 6000..6999
 
-Where a side's weight is 0, its last rows are the nearest ranges below and above that serve the
+Where a side's weight is 0, a `kept out` row names each filter or exclusion that stops part of the
+region. If there would be more than ten for filters, one row such as `kept out: by 299 department
+filters` stands for them all, after the others. Exclusions always keep their rows, and don't count
+toward the ten.
+
+Such a side's last rows are the nearest ranges below and above that serve the
 region, unless one that serves it has any of its accounts. A range *serves* a region if at least one
 of the region's departments passes every filter on some route from that range up to the side.
 Exclusions play no part in that.

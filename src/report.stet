@@ -11,6 +11,8 @@ import ./runs
 import ./statement { Check, Line, Statement }
 import ./syntax { spelled }
 
+const max_filter_rows = 10
+
 // `file_name` goes before each line number.
 pub data Report { file_name: Str, statement: read Statement, chart: Chart? = none }
 
@@ -93,12 +95,27 @@ fn one_line(text: Str) -> Text { printf.replace_control_chars(text.words().list(
 fn Report.side(self, label: Str, weight: Int, causes: Causes) -> Text {
   var out = "    {label} has weight {signed(weight)}\n"
   for id in causes.sources { out.add(@term(id)) }
-  barriers = causes.barriers.sorted_by(id => @statement.origins[id].offset)
-  for id in barriers { out.add(@term(id, role: "kept out: ")) }
+  out.add(@kept_out(causes.barriers))
   if causes.gap.below is some(node) { out.add(@term(node.id, role: "nearest below: ")) }
   if causes.gap.above is some(node) { out.add(@term(node.id, role: "nearest above: ")) }
   out
 }
+
+// Many filters share one row, since theirs would bury the exclusions'.
+fn Report.kept_out(self, barriers: [NodeId]) -> Text {
+  filters = barriers.count(id => @is_filter(id))
+  shares_row = filters > max_filter_rows
+  listed = barriers.filter(id => not (shares_row and @is_filter(id)))
+  var out = ""
+  for id in listed.sorted_by(id => @statement.origins[id].offset) {
+    out.add(@term(id, role: "kept out: "))
+  }
+
+  if shares_row { out.add("      kept out: by {filters} department filters\n") }
+  out
+}
+
+fn Report.is_filter(self, id: NodeId) -> Bool { @statement.formulas.nodes[id] is :filtered(..) }
 
 fn Report.term(self, id: NodeId, role: Str = "") -> Text {
   origin = @statement.origins[id]

@@ -880,6 +880,19 @@ test "an `except` that can't be meant for departments excludes accounts" with sc
   expect_run("expand in", text, CommandResult { stdout })
 }
 
+test "a zero-width space can't make two lines that print alike" with scenarios {
+  text = """
+    line "Net income" = 4000..4899  # pasted\u{200B} text
+    line "Net\u{200B} income" = 4000..4999
+    check "Net\u{200B} income" = 4000..4999
+    """
+  expect_run(
+    each("check in", "expand in", "groups in"),
+    text,
+    refused("in:2:10: remove the invisible character U+200B"),
+  )
+}
+
 test "a file that isn't UTF-8 is refused" with scenarios {
   scenarios.run(main, autostart: false, () => {
     write_file("in", concat(["check 1 = 1 # caf", [0xE9]]))

@@ -128,6 +128,41 @@ test "a comment may hold tabs and any language, and a character that's refused i
   expect refusal("check 1 = 1\n# é\u{202E}") == "2:4: remove the invisible character U+202E"
 }
 
+// It has a quoted name in each place that takes one.
+const quoting = """
+  departments "é a", B  # a "quoted" comment
+  group "G#" = "é a"
+  line "L 1" = 1 not in "G#" except "M"
+  check "L 1" = (2 in B, "é a")
+  """
+
+test "an invisible character is accepted in a comment, and refused at its place in any name" {
+  code = each("00AD", "200B", "2060", "FEFF")
+  invisible = Char.of(u32(code.parse_digits(16) else panic("it's hex"))) else panic("it's a Char")
+  rows = quoting.lines()
+  for at, row in rows {
+    for column in 0..=row.char_count() {
+      before = row.char_list()[..column].map(char => "{char}").join("")
+      var changed = copy rows
+      marked = "{before}{invisible}{row[before.size..]}"
+      changed[at] = marked
+      found = refusal(changed.join("\n"))
+      if before.contains(" #") {
+        expect found == "accepted"
+      } else if before.count("\"") % 2 == 1 {
+        expect found == "{at + 1}:{column + 1}: remove the invisible character U+{code}"
+      } else {
+        expect found != "accepted"
+      }
+    }
+  }
+}
+
+test "other look-alikes are accepted in a name" {
+  name = "Net{each("\u{A0}", "\u{200A}", "\u{200C}", "\u{200D}", "\u{2061}", "\u{430}")}"
+  expect parse("line \"{name}\" = 1").definitions[0].name.text == name
+}
+
 test "a mistake is reported with its place" {
   expect refusal("line A = 9..1") == "1:10: this range ends before it starts"
   expect refusal("line A = 1..") == "1:13: {expected_account}"

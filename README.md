@@ -68,6 +68,10 @@ That holds however it's spaced, after `except`, and where the first number is a 
 `- 4010` that starts a line all subtract. With no space on either side, as in `4000-10`, a `-`
 between a number and a digit is always refused.
 
+A quoted name can't have a soft hyphen (U+00AD), a zero-width space (U+200B), a word joiner (U+2060)
+or a byte-order mark (U+FEFF), though a comment can. Other look-alikes are accepted, such as a
+no-break space, a zero-width joiner or a Cyrillic `а`, so two different names can still print alike.
+
 To show that a total counts every account once, check it against the whole range, as above. Only
 declared departments are checked, so to allow for future ones, declare one more, such as `"Any new"`.
 
@@ -205,8 +209,7 @@ Proved:
   two equally near ones is shown is only tested.
 - **The characters.** An accepted statement has no direction mark, no Unicode line or
   paragraph separator, and no control character but tab, LF and CR. That a CR needs an LF after it
-  is only tested. Other invisible characters, such as a zero-width space, are accepted in quotes and
-  comments.
+  is only tested, and so is the refusal of four more invisible characters in names.
 
 Only tested:
 - Parsing, and the wording and layout of all that's printed, including "equal" and "NOT EQUAL".

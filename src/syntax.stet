@@ -97,12 +97,15 @@ fn refuse_hidden_text(text: Str) {
     }
 
     if char.is_unsafe_to_print() and char is not '\t' | '\n' | '\r' {
-      code = Int(char).hex(4).upper_ascii()
-      fail scan.new(text).error_at(at, "remove the invisible character U+{code}")
+      fail scan.new(text).error_at(at, remove_invisible(char))
     }
 
     at += char.utf8_size()
   }
+}
+
+fn remove_invisible(char: Char) -> Text {
+  "remove the invisible character U+{Int(char).hex(4).upper_ascii()}"
 }
 
 // Returns a name as it has to be written in a file.
@@ -260,6 +263,7 @@ fn parse_name(edit input: Scanner, wanted: Str) -> Name {
   offset = token_offset(edit input)
   if input.eat("\"") {
     text: Text = input.eat_chars_while(char => char != '"' and not char.is_unsafe_to_print())
+    refuse_invisible_in_name(input, text, offset + 1)
     if not input.eat("\"") { fail input.error("expected a closing quote") }
     if text.is_blank() { fail input.error_at(offset, "a name can't be blank") }
     return Name { text, offset }
@@ -271,6 +275,15 @@ fn parse_name(edit input: Scanner, wanted: Str) -> Name {
   }
 
   word
+}
+
+// These characters could make two different names look the same. The name starts at `offset`.
+fn refuse_invisible_in_name(input: Scanner, name: Str, offset: Size) {
+  for (at, char) in unicode.char_indices(name) {
+    if char is '\u{AD}' | '\u{200B}' | '\u{2060}' | '\u{FEFF}' {
+      fail input.error_at(offset + at, remove_invisible(char))
+    }
+  }
 }
 
 fn eat_word(edit input: Scanner, ends_range: Bool = false) -> Name {

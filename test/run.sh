@@ -44,6 +44,9 @@ for arguments in 'check equal' 'check gap' 'expand lines' 'groups plants'; do
   expect_text err 'the output is incomplete'
 done
 
+to_full_disk() { "$@" > /dev/full; }
+expect_exit 3 to_full_disk "$PROGRAM" --help
+
 expect_exit 0 "$PROGRAM" --help
 expect_text out usage
 expect_text out 'groups FILE'

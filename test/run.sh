@@ -39,13 +39,26 @@ expect_text out 'Plants: 100, 110'
 
 # A verdict that nobody could read isn't a pass, or a difference either.
 without_output() { "$@" >&-; }
+to_full_disk() { "$@" > /dev/full; }
+expect_loss_reported() {
+  for losing in without_output to_full_disk; do
+    expect_exit 3 $losing "$PROGRAM" "$@"
+    expect_text err 'the output is incomplete'
+  done
+}
+
 for arguments in 'check equal' 'check gap' 'expand lines' 'groups plants'; do
-  expect_exit 3 without_output "$PROGRAM" $arguments
-  expect_text err 'the output is incomplete'
+  expect_loss_reported $arguments
 done
 
-to_full_disk() { "$@" > /dev/full; }
-expect_exit 3 to_full_disk "$PROGRAM" --help
+# Every way of asking for help prints it, or else says that it couldn't.
+for command in '' check expand groups; do
+  for arguments in "$command --help" "$command -h" "help $command" "$command ${command:+equal} -h"; do
+    expect_exit 0 "$PROGRAM" $arguments
+    expect_text out "usage: once $command"
+    expect_loss_reported $arguments
+  done
+done
 
 expect_exit 0 "$PROGRAM" --help
 expect_text out usage

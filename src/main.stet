@@ -83,12 +83,20 @@ fn main() -> u8 {
       and (result == 1) == (run_checks returned :not_equal)
   }
 
-  command = cli.read<Command>("once") catch e { return cli.report(e) }
-  exit = run(command) catch failure {
-    return io.report(failure.exit.code, "once: {system.unquoted_line(failure.message)}")
+  // The library's own printing would exit with 101 if the help was lost.
+  command = cli.read<Command>("once", prints_help: false) catch e {
+    if e.reason is not :help { return cli.report(e) }
+
+    print(e.help.map(row => "{row}\n").join("")) catch failure { return failure.report() }
+    return Exit.success.code
   }
 
+  exit = run(command) catch failure { return failure.report() }
   exit.code
+}
+
+fn Failure.report(self) -> u8 {
+  io.report(@exit.code, "once: {system.unquoted_line(@message)}")
 }
 
 fn run(command: Command) -> Exit {

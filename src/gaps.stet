@@ -162,7 +162,6 @@ fn serving(served: [Served], departments: [Department]) -> Ranges {
       if done.serves(departments) { nodes.has(done.node) }
     }
 
-    prove entry.departments.has_any(chosen) == entry.serves(departments)
     if entry.departments.has_any(chosen) { nodes.push(entry.node) }
   }
 

@@ -84,6 +84,7 @@ proof fn runs_never_overlap(
   require a.accounts.has(account), b.accounts.has(account)
   claim a == b
 
+  // The two have the same weights at this account, so they end at the same places.
   prove has_weights(all, sides, a, account, department)
     and has_weights(all, sides, b, account, department)
 }

@@ -1,10 +1,7 @@
 # Notes
 
 ## Open questions about the spec
-- Should a run be printed as a range that would take other departments too? With
-  `departments 100, 110, 120, 105`, the ticket on runs prints the first three as `100..120`, but in a
-  filter that also takes 105. That breaks rule 11, which the ticket doesn't name, so rule 11 wins
-  and they're spelled out. The other choice is to let a range mean less in a report than in a filter.
+None.
 
 ## Rules that must always hold
 1. Two totals are only called equal if every account and department pair has the same weight in both.
@@ -32,6 +29,7 @@
 - An exclusion gives an account the weight 0, however often it was counted. Excluding an account
   that wasn't there changes nothing.
 - An account is a whole number. Segmented codes such as 4000-10 or 4000.10 are refused.
+  With spaces, `4000 - 10` is a subtraction, and so is an unquoted `North-East`.
 - A statement's size has no set limit, and the costs in README.md (Size) are accepted.
 - Leading zeros in an account number mean nothing, and aren't printed. A department may be a number,
   but it's matched as a name, so 010 and 10 are two departments. Beside a `-`, it's
@@ -40,6 +38,9 @@
   declared in quotes too, such as `"100"`. A `kept out` row shows both its ends, even in `5..5`.
 - Names are matched exactly, with their case. A line and a department may share a name. A line's
   or a group's name can't be a number, even in quotes.
+- A mistake in the syntax is reported before an `except` that could mean departments. So
+  `in 100..199 except 150, 160` is refused at its comma, and a department's number of more than 18
+  digits after `except` is refused as no account.
 - An unknown name in a list is called a "department or group" if the file has groups, and otherwise
   a "department".
 - A circle of groups is refused at the definition of one of its groups, and the message shows the

@@ -54,7 +54,8 @@ department 150. So on a term that has a filter, an `except` is refused if it's f
 - a number or a range that includes the value of a numbered department.
 
 Write `except (150)` to exclude accounts, or `(6000..6999 in 100..199) not in 150` to leave out
-departments. On a term with no filter of its own, what follows `except` is always accounts or a line.
+departments. A term with no filter of its own has no such rule, so `(A in X) except 150` excludes
+account 150.
 
 `4000 - 4999` could be meant as a range, so it's refused: write `4000..4999` for the range, or
 `4000 - (4999)` to subtract. A `-` between two unquoted numbers is refused when all of these are
@@ -67,6 +68,9 @@ That holds however it's spaced, after `except`, and where the first number is a 
 `in 100 - 199`. So `4000..4099 - 4150`, `in 100..199 - 4000`, `4000 - 4010..4019`, `5 - 5` and a
 `- 4010` that starts a line all subtract. With no space on either side, as in `4000-10`, a `-`
 between a number and a digit is always refused.
+
+Take care not to abbreviate a range: `4100 - 99` is account 4100 minus account 99, and not
+`4100..4199`. It isn't refused, so a check that uses it may pass when you meant one that fails.
 
 A quoted name can't have a soft hyphen (U+00AD), a zero-width space (U+200B), a word joiner (U+2060)
 or a byte-order mark (U+FEFF), though a comment can. Other look-alikes are accepted, such as a
@@ -204,9 +208,9 @@ Proved:
   the region into that side, past its filters and exclusions, even if another term cancels them. A
   side whose weight isn't 0 always has such a range. That these are the terms as you wrote them,
   with the right words and line numbers, is only tested.
-- **The nearest ranges** serve the region, and no range that serves it is nearer. They're found just
-  when the side's weight is 0 and no range that serves the region has any of its accounts. Which of
-  two equally near ones is shown is only tested.
+- **The nearest ranges** serve the region, and no range that serves it is nearer. If there's one
+  below or above, it's found just when the side's weight is 0 and no range that serves the region
+  has any of its accounts. Which of two equally near ones is shown is only tested.
 - **The characters.** An accepted statement has no direction mark, no Unicode line or
   paragraph separator, and no control character but tab, LF and CR. That a CR needs an LF after it
   is only tested, and so is the refusal of four more invisible characters in names.
@@ -236,9 +240,13 @@ and 20,000 ranges that each leave a gap, a check took 24 seconds. A running tota
 separate ranges, each line adding one to the line before, takes quadratic memory: 400 MB for 3,000.
 
 Explaining omissions also takes time for each filter and exclusion, in each region and department:
-9 seconds for 1,000 exclusions in 500 such departments. Thousands of `except`s on one term take
-quadratic memory too. 6,000 took 1.4 GB and up to 45 seconds, but as `A except (1 + 3 + ...)` they
-took 0.02 seconds.
+9 seconds for 1,000 exclusions in 500 such departments. A 100 KB file with 1,000 departments and
+5,000 filters, which each leave a gap and take a range of departments, took from 40 to 77 seconds.
+Finding the nearest ranges goes through a side's ranges once for each different list of departments
+among its omissions: under a second for 5,000 lists and 20,000 ranges.
+
+Thousands of `except`s on one term take quadratic memory too. 6,000 took 1.4 GB and up to 45
+seconds, but as `A except (1 + 3 + ...)` they took 0.02 seconds.
 
 A filter with a group or a range costs what it would if it were spelled out. With 300 departments,
 5,000 filters of 100 each took under 2 seconds to check, and with 5,000 departments, 2,000 filters of

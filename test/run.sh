@@ -53,7 +53,7 @@ done
 
 # Every way of asking for help prints it, or else says that it couldn't.
 for command in '' check expand groups; do
-  for arguments in "$command --help" "$command -h" "help $command" "$command ${command:+equal} -h"; do
+  for arguments in "$command --help" "$command -h" "help $command" "$command ${command:+in} -h"; do
     expect_exit 0 "$PROGRAM" $arguments
     expect_text out "usage: once $command"
     expect_loss_reported $arguments

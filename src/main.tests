@@ -4,13 +4,11 @@ import server/scenarios { CommandResult, run_command, start_command, write_file 
 import ./model { Sample }
 import ./model_report
 
-const chart_text = "account,name\n10,Cash\n21,\"Fees\nand dues\"\n20,Rent\n"
-
 const dash_advice = "write `..` for a range, or put the second number in parentheses to subtract it"
 
-// Runs a command on a machine whose file `in` holds the text.
-fn expect_run(arguments: Str, text: Str, expected: CommandResult) {
-  scenarios.run(main, autostart: false, files: [("in", text), ("chart", chart_text)], () => {
+// Runs a command on a machine whose file `in` holds the text, and whose file `chart` the chart.
+fn expect_run(arguments: Str, text: Str, expected: CommandResult, chart: Str = "") {
+  scenarios.run(main, autostart: false, files: [("in", text), ("chart", chart)], () => {
     expect run_command(arguments) == expected
   })
 }
@@ -335,10 +333,9 @@ test "the chart names accounts, and an omission is reported even if the chart la
     1 check: 0 equal, 1 not equal
 
     """
-  expect_run("check in --chart chart", "check 10..19 = 9..29", CommandResult {
-    exit_code: 1,
-    stdout,
-  })
+  text = "check 10..19 = 9..29"
+  accounts = "account,name\n10,Cash\n21,\"Fees\nand dues\"\n20,Rent\n"
+  expect_run("check in --chart chart", text, CommandResult { exit_code: 1, stdout }, accounts)
 }
 
 test "a chart's empty rows are skipped, and all of a region's accounts are named" with scenarios {
@@ -389,9 +386,7 @@ test "a chart's empty rows are skipped, and all of a region's accounts are named
     1 check: 0 equal, 1 not equal
 
     """
-  scenarios.run(main, autostart: false, files: [("in", text), ("chart", exported)], () => {
-    expect run_command("check in --chart chart") == CommandResult { exit_code: 1, stdout }
-  })
+  expect_run("check in --chart chart", text, CommandResult { exit_code: 1, stdout }, exported)
 }
 
 test "expand shows the weights of all lines, or of those named" with scenarios {
@@ -509,9 +504,7 @@ test "a `kept out` row gives a list's groups and ranges as they're written" with
 
     """
   accounts = "account,name\n6000,Salaries\n6800,Rent\n"
-  scenarios.run(main, autostart: false, files: [("in", text), ("chart", accounts)], () => {
-    expect run_command("check in --chart chart") == CommandResult { exit_code: 1, stdout }
-  })
+  expect_run("check in --chart chart", text, CommandResult { exit_code: 1, stdout }, accounts)
 }
 
 test "a list is shortened by the largest groups first, and by the earlier of two that tie"

@@ -64,6 +64,36 @@ test "each kind of difference is named, with its accounts and departments" with 
   expect_run("check in", text, CommandResult { exit_code: 1, stdout })
 }
 
+test "a subtotal that's subtracted twice has a row for each use, and its own terms once"
+    with scenarios {
+  text = """
+    departments North, South, East, West, HQ
+    line Revenue = 4000..4999
+    line Returns = 4900..4999 not in HQ
+    line Net = Revenue - Returns - Returns
+    check Net = 4000..4999
+    check Net + Returns = Revenue - Returns
+    """
+  stdout = """
+    in:5: NOT EQUAL: Net and 4000..4999
+
+      Opposite signs: accounts 4900..4999 in every department but HQ
+        Net has weight -1
+          in:4: Net adds Revenue
+          in:2: Revenue adds 4000..4999
+          in:4: Net subtracts Returns
+          in:3: Returns adds 4900..4999
+          in:4: Net subtracts Returns
+        4000..4999 has weight +1
+          in:5: the right side adds 4000..4999
+
+    in:6: equal: the left side and the right side
+    2 checks: 1 equal, 1 not equal
+
+    """
+  expect_run("check in", text, CommandResult { exit_code: 1, stdout })
+}
+
 test "an omission shows the filter, the exclusion or the subtraction that caused it"
     with scenarios {
   text = """
@@ -288,6 +318,44 @@ test "a range is only nearest for the departments that it serves" with scenarios
   expect_run("check in", text, CommandResult { exit_code: 1, stdout })
 }
 
+test "a range that two filters stop between them is kept out by both, and is never nearest"
+    with scenarios {
+  text = """
+    departments A, B, C
+    line Low = 6000..6099
+    line Costs = 5000..5999 + (Low in A) in B
+      + 6200..6999 except 6200..6299
+    check Costs = 5000..6999
+    check Costs + 6200..6299 = 5000..6999
+    """
+  stdout = """
+    in:5: NOT EQUAL: Costs and 5000..6999
+
+      Omission: accounts 6000..6299 in every department
+        Costs has weight 0
+          in:3: kept out: Costs takes Low only in A
+          in:3: kept out: Costs takes (...) only in B
+          in:4: kept out: Costs takes 6200..6999 except 6200..6299
+        5000..6999 has weight +1
+          in:5: the right side adds 5000..6999
+
+    in:6: NOT EQUAL: the left side and 5000..6999
+
+      Omission: accounts 6000..6199 in every department
+        the left side has weight 0
+          in:3: kept out: Costs takes Low only in A
+          in:3: kept out: Costs takes (...) only in B
+          in:3: nearest below: Costs adds 5000..5999
+          in:4: nearest above: Costs adds 6200..6999
+        5000..6999 has weight +1
+          in:6: the right side adds 5000..6999
+
+    2 checks: 0 equal, 2 not equal
+
+    """
+  expect_run("check in", text, CommandResult { exit_code: 1, stdout })
+}
+
 test "a formula is named as it has to be written, with its quotes" with scenarios {
   text = """
     line "Cost of sales" = 5000..5999
@@ -386,6 +454,39 @@ test "a chart's empty rows are skipped, and all of a region's accounts are named
     1 check: 0 equal, 1 not equal
 
     """
+  expect_run("check in --chart chart", text, CommandResult { exit_code: 1, stdout }, exported)
+}
+
+test "a spreadsheet's chart names a canceled account, and lacks those of a gap" with scenarios {
+  text = """
+    line Wages = 6100..6199
+    line Staff = 6000..6199
+    line Costs = Wages + Staff - Wages + 6300..6999 - 6500
+    check 6000..6999 = Costs
+    """
+  stdout = """
+    in:4: NOT EQUAL: 6000..6999 and Costs
+
+      Omission: accounts 6200..6299
+        not in the chart yet
+        6000..6999 has weight +1
+          in:4: the left side adds 6000..6999
+        Costs has weight 0
+          in:2: nearest below: Staff adds 6000..6199
+          in:3: nearest above: Costs adds 6300..6999
+
+      Omission: account 6500
+        in the chart: 6500 Events, other
+        6000..6999 has weight +1
+          in:4: the left side adds 6000..6999
+        Costs has weight 0
+          in:3: Costs adds 6300..6999
+          in:3: Costs subtracts 6500
+
+    1 check: 0 equal, 1 not equal
+
+    """
+  exported = "\u{FEFF}Name;Type;Account\r\nEvents, other;Expense;06500\r\nWages;Expense;6100\r\n"
   expect_run("check in --chart chart", text, CommandResult { exit_code: 1, stdout }, exported)
 }
 
@@ -685,6 +786,23 @@ test "a run stops short of any other department that its range would take" with 
   )
 }
 
+test "a department that's declared later splits a run, and parts of two are spelled out"
+    with scenarios {
+  text = """
+    departments 10, 20, 30, 40, 50, 60, 35, HQ, IT, HR
+    line Split = 1 in 10..30, 40..60
+    line Short = 2 in 20, 30, 40, 50
+    """
+  stdout = """
+    Split
+      +1 account 1 in 10..30, 40..60
+    Short
+      +1 account 2 in 20, 30, 40, 50
+
+    """
+  expect_run("expand in", text, CommandResult { stdout })
+}
+
 test "a run's numbers may be too long for an Int" with scenarios {
   (low, high) = ("9".repeat(30), "1" + "0".repeat(30))
   expect_run(
@@ -734,6 +852,15 @@ test "every command refuses a mistake in a group, a line or a check" with scenar
       "group Sales = East, West\ndepartments East, West, Sales\nline Revenue = 4000..4999 in Sales\n",
       "1:7: there's already a department named Sales",
     ),
+    (
+      "departments 100, 110, HQ\ngroup Plants = 100..199\nline Costs = 6000..6999 not in Plant\n",
+      "3:32: there's no department or group named Plant",
+    ),
+    (
+      "line Costs = 6000..6999 except Other\nline Other = 1 + (Total)\nline Total = Costs\n"
+        + "check Total = Costs\n",
+      "1:6: Costs depends on itself: Costs > Other > Total > Costs",
+    ),
     ("line A = A", "1:6: A depends on itself: A > A"),
     ("check 1 = 1 in G", "1:16: there's no department named G"),
   )
@@ -744,6 +871,11 @@ test "a file that can't be checked never passes" with scenarios {
   (arguments, text, message) = each(
     ("check other", "", "other: no such file or folder"),
     ("check in", "line A = 1", "in: there's no `check` in it"),
+    (
+      "check in",
+      "line Costs = 6000..6999\n# check Costs = 6000..6999\n",
+      "in: there's no `check` in it",
+    ),
     ("check in", "check 1 = 1\nline A = B", "in:2:10: there's no line named B"),
     ("check in --chart in", "check 1 = 1", "in:1: expected the columns `account` and `name`"),
     ("expand in A B", "line A = 1", "in: there's no line named B"),
@@ -871,6 +1003,29 @@ test "an `except` that can't be meant for departments excludes accounts" with sc
 
     """
   expect_run("expand in", text, CommandResult { stdout })
+}
+
+test "an abbreviated range subtracts, and an `except` outside a filter's parentheses takes accounts"
+    with scenarios {
+  text = """
+    departments 100, 150
+    line Nil = Short - Short
+    line Short = 4100 - 99
+    line Unused = 1
+    line Outer = (100..199 in 150) except 150
+    """
+  stdout = """
+    Outer
+      +1 accounts 100..149 in 150
+      +1 accounts 151..199 in 150
+    Short
+      -1 account 99 in every department
+      +1 account 4100 in every department
+    Nil
+      counts no account
+
+    """
+  expect_run("expand in Outer Short Nil", text, CommandResult { stdout })
 }
 
 test "a zero-width space can't make two lines that print alike" with scenarios {

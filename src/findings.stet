@@ -24,11 +24,15 @@ pub data Causes {
 
 pub data Finding { difference: Difference, left: Causes, right: Causes }
 
-// The sources are just the ranges and subtotals by which any of the region's pairs get into the
-// side.
-pub spec fn Causes.names_sources(self, all: Formulas, side: NodeId, region: Difference) -> Bool {
+// These are just the ranges and subtotals by which any of the region's pairs get into the side.
+pub spec fn are_sources(
+  sources: [NodeId],
+  all: Formulas,
+  side: NodeId,
+  region: Difference,
+) -> Bool {
   every id: NodeId {
-    @sources.has(id)
+    sources.has(id)
       == (all.nodes.get(id) is some(:accounts(_) | :subtotal(_))
         and brings_in(all, side, id, region))
   }
@@ -42,8 +46,8 @@ pub spec fn are_explained(
 ) -> Bool {
   found.size == differences.size and every at, finding in found {
     finding.difference == differences[at]
-      and finding.left.names_sources(all, sides.left, differences[at])
-      and finding.right.names_sources(all, sides.right, differences[at])
+      and are_sources(finding.left.sources, all, sides.left, differences[at])
+      and are_sources(finding.right.sources, all, sides.right, differences[at])
       and finding.left.gap.is_right(all, sides.left, differences[at], differences[at].span.left)
       and finding.right.gap.is_right(all, sides.right, differences[at], differences[at].span.right)
   }
@@ -143,31 +147,17 @@ type Inquiry {
   by_department: Map<Department, List<Size>>,  // positions in `differences`
   left: Side,
   right: Side,
-  trails: List<(Trail, Trail)>,  // the left and right one for each difference
 }
 
 fn Inquiry.new(all: Formulas, sides: Sides, differences: [Difference]) -> Inquiry {
   claim result.is_about(all, sides, differences)
 
-  // A check that holds needs no explaining, so its formulas aren't walked.
-  if differences.is_empty() {
-    return Inquiry {
-      differences,
-      by_department: Map(),
-      left: Side { root: sides.left },
-      right: Side { root: sides.right },
-      trails: [],
-    }
+  Inquiry {
+    differences,
+    by_department: index_by_department(differences),
+    left: Side.new(all, sides.left, differences, differences.map(found => found.span.left)),
+    right: Side.new(all, sides.right, differences, differences.map(found => found.span.right)),
   }
-
-  left = Side.new(all, sides.left)
-  right = Side.new(all, sides.right)
-  trails = differences.map(difference => {
-    span = difference.span
-    (Trail.new(left, span.accounts, span.left), Trail.new(right, span.accounts, span.right))
-  })
-
-  Inquiry { differences, by_department: index_by_department(differences), left, right, trails }
 }
 
 fn index_by_department(differences: [Difference]) -> Map<Department, List<Size>> {
@@ -202,34 +192,209 @@ fn Inquiry.search(edit self, reach: Reach) {
   }
 
   positions = @by_department.get(reach.department) else return
-  for done, at in positions {
-    invariant @is_sound(reach.all)
-    invariant every department: Department, position: Size {
-      if position < @trails.size
-          and ((old self).has_traced(reach.all, position, department)
-            or (department == reach.department and positions[..done].has(position))) {
-        @has_traced(reach.all, position, department)
-      }
-    }
-
-    prove lists(@by_department, reach.department, at)
-    @trails[at].0.search(reach, @left)
-    @trails[at].1.search(reach, @right)
-  }
+  prove every at in positions { lists(@by_department, reach.department, at) }
+  @left.search(reach, positions)
+  @right.search(reach, positions)
 }
 
 fn Inquiry.findings(self, all: Formulas) -> List<Finding> {
   proved require @is_sound(all) and every department: Department { @has_searched(all, department) }
   claim are_explained(@differences, result, all, Sides { left: @left.root, right: @right.root })
 
-  left_gaps = gaps.find(all, @left.root, @differences, @differences.map(found => found.span.left))
-  right_gaps =
-    gaps.find(all, @right.root, @differences, @differences.map(found => found.span.right))
   List.filled_by(@differences.size, at => Finding {
     difference: @differences[at],
-    left: @trails[at].0.causes(all, @left, left_gaps[at]),
-    right: @trails[at].1.causes(all, @right, right_gaps[at]),
+    left: @left.causes(all, at),
+    right: @right.causes(all, at),
   })
+}
+
+// One side of a check. It has a trail and a gap for each of the check's differences.
+type Side { root: NodeId, gates: List<Gate> = [], trails: List<Trail> = [], gaps: List<Gap> = [] }
+
+// A filter or an exclusion, and the node that it's applied to.
+data Gate { id: NodeId, inner: NodeId }
+
+// `weights` has the side's weight in each of the differences.
+fn Side.new(all: Formulas, root: NodeId, differences: [Difference], weights: [Int]) -> Side {
+  require weights.size == differences.size
+  claim result.root == root and result.is_sound(all, differences)
+  claim result.gaps.size == differences.size
+    and every at, gap in result.gaps { gap.is_right(all, root, differences[at], weights[at]) }
+
+  // A check that holds needs no explaining, so its formulas aren't walked.
+  if differences.is_empty() { return Side { root } }
+
+  var ranges = List<RangeNode>(), gates = List<Gate>()
+  ids = in_reading_order(all.nodes, root, _ => true)
+  for at, id in ids {
+    invariant every done in ids[..at] {
+      if all.nodes.get(done) is some(:accounts(range)) { ranges.has(RangeNode { id: done, range }) }
+    }
+
+    match all.nodes[id] {
+      :accounts(range) => ranges.push(RangeNode { id, range })
+      :filtered(inner, _) | :combined(:without, inner, _) => gates.push(Gate { id, inner })
+      :nothing | :subtotal(_) | :combined(:plus | :minus, _, _) => {}
+    }
+  }
+
+  prove every account: Account, department: Department {
+    if gets_into(all, root, account, department) {
+      any node in ranges { node.range.has(account) }
+    }
+  } by {
+    routes.every_weight_has_a_source(all, root, account, department)
+    routes_are_listed(all, ids, root, account, department)
+  }
+
+  sorted = Ranges.new(ranges)
+  trails = List.filled_by(
+    differences.size,
+    at => Trail.new(sorted, differences[at].span.accounts, weights[at]),
+  )
+  Side { root, gates, trails, gaps: gaps.find(all, root, differences, weights) }
+}
+
+// Adds one department to the trails at these positions.
+fn Side.search(edit self, reach: Reach, positions: [Size]) {
+  claim @root == old @root and @gaps == old @gaps
+  claim every differences: List<Difference> {
+    if (old self).can_search(reach, differences, positions) {
+      @is_sound(reach.all, differences)
+        and every at in positions { @has_traced(reach.all, at, reach.department) }
+    }
+  }
+
+  claim every at: Size, department: Department {
+    if (old self).has_traced(reach.all, at, department) { @has_traced(reach.all, at, department) }
+  }
+
+  for done, position in positions {
+    invariant every differences: List<Difference> {
+      if (old self).can_search(reach, differences, positions) {
+        @is_sound(reach.all, differences)
+          and every at in positions[..done] { @has_traced(reach.all, at, reach.department) }
+      }
+    }
+
+    invariant every at: Size, department: Department {
+      if (old self).has_traced(reach.all, at, department) { @has_traced(reach.all, at, department) }
+    }
+
+    @trails[position].search(reach, @root, @gates)
+  }
+}
+
+fn Side.causes(self, all: Formulas, at: Size) -> Causes {
+  claim @gaps.get(at) == result.gap
+  claim every region: Difference {
+    if @trails[at].is_complete(all, @root, region) {
+      are_sources(result.sources, all, @root, region)
+    }
+  }
+
+  trail = @trails[at]
+  Causes { sources: trail.sources(all, @root), barriers: trail.barriers.keys(), gap: @gaps[at] }
+}
+
+// What's known about one side of one difference, from the departments searched so far.
+type Trail {
+  accounts: Range,
+  standing: Standing,
+  on_routes: Set<NodeId> = Set(),  // the nodes by which the accounts get in
+  barriers: Set<NodeId> = Set(),
+}
+
+// A weight of 0 is `absent` if none of the side's ranges has the accounts, and otherwise `dropped`.
+type Standing = counted | dropped | absent
+
+fn Trail.new(ranges: Ranges, accounts: Range, weight: Int) -> Trail {
+  claim result.accounts == accounts and result.on_routes.is_empty()
+  claim if result.standing is :absent {
+    every node in ranges.nodes {
+      node.range.last < accounts.first or accounts.last < node.range.first
+    }
+  }
+
+  if weight != 0 { return Trail { accounts, standing: :counted } }
+
+  Trail { accounts, standing: if ranges.gap_around(accounts) is none { :dropped } else { :absent } }
+}
+
+fn Trail.search(edit self, reach: Reach, root: NodeId, gates: [Gate]) {
+  claim every region: Difference {
+    if (old self).is_sound(reach.all, root, region) and region.departments.has(reach.department) {
+      @is_sound(reach.all, root, region) and @has_traced(reach.all, root, reach.department)
+    }
+  }
+
+  claim every department: Department {
+    if (old self).has_traced(reach.all, root, department) {
+      @has_traced(reach.all, root, department)
+    }
+  }
+
+  match @standing {
+    :counted => @find_sources(reach, root)
+    :dropped => {
+      @find_sources(reach, root)
+      @find_barriers(reach, gates)
+    }
+    :absent => {}
+  }
+}
+
+fn Trail.find_sources(edit self, reach: Reach, side: NodeId) {
+  claim every id: NodeId {
+    @on_routes.has(id)
+      == ((old @on_routes).has(id) or reach.passes(Branch { id: side, accounts: @accounts }, id))
+  }
+
+  root = Branch { id: side, accounts: @accounts }
+  var walk = Walk { pending: [root] }
+  while not walk.pending.is_empty() {
+    // Each node that's found is on a route.
+    invariant walk.is_sound(reach, root, old @on_routes, @on_routes)
+
+    // Each one on a route is found or still to come.
+    invariant walk.is_complete(reach, root, @on_routes)
+
+    spec before = walk
+    spec found_before = @on_routes
+    walk.step(reach, edit @on_routes)
+    proof step_stays_sound(reach, root, old @on_routes, before, found_before, walk, @on_routes)
+    proof step_stays_complete(reach, root, before, found_before, walk, @on_routes)
+  }
+}
+
+fn Trail.find_barriers(edit self, reach: Reach, gates: [Gate]) {
+  for gate in gates {
+    arriving = reach.by_node[gate.inner].counted_within(@accounts)
+    if arriving.is_empty() { continue }
+    if reach.by_node[gate.id].counted_within(@accounts) != arriving { @barriers.add(gate.id) }
+  }
+}
+
+// The ranges and subtotals among the nodes that were found, each subtotal before its own terms.
+fn Trail.sources(self, all: Formulas, root: NodeId) -> List<NodeId> {
+  claim every region: Difference {
+    if @is_complete(all, root, region) { are_sources(result, all, root, region) }
+  }
+
+  if @standing is :absent { return [] }
+
+  ids = in_reading_order(all.nodes, root, id => @on_routes.has(id))
+  prove every id: NodeId, account: Account, department: Department {
+    if @accounts.has(account)
+        and @has_traced(all, root, department)
+        and is_on_route(all, root, id, account, department) {
+      ids.has(id)
+    }
+  } by {
+    routes_are_listed(all, ids, root, account, department)
+  }
+
+  ids.filter(id => all.nodes[id] is :accounts(_) | :subtotal(_))
 }
 
 // The accounts that get into each node in one department. Each has the weight 1, so an account
@@ -272,117 +437,6 @@ fn Reach.new(all: Formulas, department: Department) -> Reach {
 
 fn combine_sets(operator: Operator, left: Coverage, right: Coverage) -> Frozen<Coverage> {
   Frozen.of(coverage.combine(operator, left, right) else panic("a reach's weights are 0 or 1"))
-}
-
-// One side of a check, with the ranges that it may count and whatever may keep them out.
-type Side { root: NodeId, ranges: Ranges = Ranges.new([]), gates: List<Gate> = [] }
-
-// A filter or an exclusion, and the node that it's applied to.
-data Gate { id: NodeId, inner: NodeId }
-
-fn Side.new(all: Formulas, root: NodeId) -> Side {
-  claim result.root == root and result.has_all_ranges(all)
-
-  var ranges = List<RangeNode>(), gates = List<Gate>()
-  ids = in_reading_order(all.nodes, root, _ => true)
-  for at, id in ids {
-    invariant every done in ids[..at] {
-      if all.nodes.get(done) is some(:accounts(range)) { ranges.has(RangeNode { id: done, range }) }
-    }
-
-    match all.nodes[id] {
-      :accounts(range) => ranges.push(RangeNode { id, range })
-      :filtered(inner, _) | :combined(:without, inner, _) => gates.push(Gate { id, inner })
-      :nothing | :subtotal(_) | :combined(:plus | :minus, _, _) => {}
-    }
-  }
-
-  prove every account: Account, department: Department {
-    if gets_into(all, root, account, department) {
-      any node in ranges { node.range.has(account) }
-    }
-  } by {
-    routes.every_weight_has_a_source(all, root, account, department)
-    routes_are_listed(all, ids, root, account, department)
-  }
-
-  Side { root, ranges: Ranges.new(ranges), gates }
-}
-
-// What's known about one side of one difference, from the departments searched so far.
-type Trail {
-  accounts: Range,
-  standing: Standing,
-  on_routes: Set<NodeId> = Set(),  // the nodes by which the accounts get in
-  barriers: Set<NodeId> = Set(),
-}
-
-// A weight of 0 is `absent` if none of the side's ranges has the accounts, and otherwise `dropped`.
-type Standing = counted | dropped | absent
-
-fn Trail.new(side: Side, accounts: Range, weight: Int) -> Trail {
-  claim result.accounts == accounts and result.on_routes.is_empty()
-  claim if result.standing is :absent {
-    every node in side.ranges.nodes {
-      node.range.last < accounts.first or accounts.last < node.range.first
-    }
-  }
-
-  if weight != 0 { return Trail { accounts, standing: :counted } }
-
-  Trail {
-    accounts,
-    standing: if side.ranges.gap_around(accounts) is none { :dropped } else { :absent },
-  }
-}
-
-fn Trail.search(edit self, reach: Reach, side: Side) {
-  claim every region: Difference {
-    if (old self).is_sound(reach.all, side.root, region)
-        and region.departments.has(reach.department) {
-      @is_sound(reach.all, side.root, region)
-        and @has_traced(reach.all, side.root, reach.department)
-    }
-  }
-
-  claim every department: Department {
-    if (old self).has_traced(reach.all, side.root, department) {
-      @has_traced(reach.all, side.root, department)
-    }
-  }
-
-  match @standing {
-    :counted => @find_sources(reach, side)
-    :dropped => {
-      @find_sources(reach, side)
-      @find_barriers(reach, side)
-    }
-    :absent => {}
-  }
-}
-
-fn Trail.find_sources(edit self, reach: Reach, side: Side) {
-  claim every id: NodeId {
-    @on_routes.has(id)
-      == ((old @on_routes).has(id)
-        or reach.passes(Branch { id: side.root, accounts: @accounts }, id))
-  }
-
-  root = Branch { id: side.root, accounts: @accounts }
-  var walk = Walk { pending: [root] }
-  while not walk.pending.is_empty() {
-    // Each node that's found is on a route.
-    invariant walk.is_sound(reach, root, old @on_routes, @on_routes)
-
-    // Each one on a route is found or still to come.
-    invariant walk.is_complete(reach, root, @on_routes)
-
-    spec before = walk
-    spec found_before = @on_routes
-    walk.step(reach, edit @on_routes)
-    proof step_stays_sound(reach, root, old @on_routes, before, found_before, walk, @on_routes)
-    proof step_stays_complete(reach, root, before, found_before, walk, @on_routes)
-  }
 }
 
 // A node, and the accounts to follow down from it.
@@ -435,41 +489,4 @@ fn Walk.push_contributors(edit self, node: Node, accounts: Range) {
   }
 
   for id in node.contributors() { @pending.push(Branch { id, accounts }) }
-}
-
-fn Trail.find_barriers(edit self, reach: Reach, side: Side) {
-  for gate in side.gates {
-    arriving = reach.by_node[gate.inner].counted_within(@accounts)
-    if arriving.is_empty() { continue }
-    if reach.by_node[gate.id].counted_within(@accounts) != arriving { @barriers.add(gate.id) }
-  }
-}
-
-fn Trail.causes(self, all: Formulas, side: Side, gap: Gap) -> Causes {
-  claim result.gap == gap
-  claim every region: Difference {
-    if @is_sound(all, side.root, region)
-        and every department in region.departments { @has_traced(all, side.root, department) } {
-      result.names_sources(all, side.root, region)
-    }
-  }
-
-  if @standing is :absent { return Causes { gap } }
-
-  ids = in_reading_order(all.nodes, side.root, id => @on_routes.has(id))
-  prove every id: NodeId, account: Account, department: Department {
-    if @accounts.has(account)
-        and @has_traced(all, side.root, department)
-        and is_on_route(all, side.root, id, account, department) {
-      ids.has(id)
-    }
-  } by {
-    routes_are_listed(all, ids, side.root, account, department)
-  }
-
-  Causes {
-    sources: ids.filter(id => all.nodes[id] is :accounts(_) | :subtotal(_)),
-    barriers: @barriers.keys(),
-    gap,
-  }
 }

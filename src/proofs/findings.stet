@@ -162,14 +162,6 @@ proof fn step_loses_nothing(
   }
 }
 
-spec fn Side.has_all_ranges(self, all: Formulas) -> Bool {
-  every account: Account, department: Department {
-    if gets_into(all, @root, account, department) {
-      any node in @ranges.nodes { node.range.has(account) }
-    }
-  }
-}
-
 // A walk that stops only where the pair doesn't get through has listed all of the pair's routes.
 proof fn routes_are_listed(
   all: Formulas,
@@ -228,6 +220,28 @@ spec fn Trail.has_traced(self, all: Formulas, root: NodeId, department: Departme
   }
 }
 
+// It blames no node wrongly, and has the routes of all the region's departments.
+spec fn Trail.is_complete(self, all: Formulas, root: NodeId, region: Difference) -> Bool {
+  @is_sound(all, root, region)
+    and every department in region.departments { @has_traced(all, root, department) }
+}
+
+spec fn Side.is_sound(self, all: Formulas, differences: [Difference]) -> Bool {
+  @trails.size == differences.size
+    and every at, trail in @trails { trail.is_sound(all, @root, differences[at]) }
+}
+
+// It's sound, and the differences at these positions all have the reach's department.
+spec fn Side.can_search(self, reach: Reach, differences: [Difference], positions: [Size]) -> Bool {
+  @is_sound(reach.all, differences) and every at in positions {
+    at < differences.size and differences[at].departments.has(reach.department)
+  }
+}
+
+spec fn Side.has_traced(self, all: Formulas, position: Size, department: Department) -> Bool {
+  @trails.get(position) is some(trail) and trail.has_traced(all, @root, department)
+}
+
 spec fn lists(index: Map<Department, List<Size>>, department: Department, position: Size) -> Bool {
   index.get(department) is some(positions) and positions.has(position)
 }
@@ -240,11 +254,14 @@ spec fn is_index_of(index: Map<Department, List<Size>>, differences: [Difference
 }
 
 spec fn Inquiry.is_sound(self, all: Formulas) -> Bool {
-  @trails.size == @differences.size
-    and is_index_of(@by_department, @differences)
-    and every at, trails in @trails {
-      trails.0.is_sound(all, @left.root, @differences[at])
-        and trails.1.is_sound(all, @right.root, @differences[at])
+  is_index_of(@by_department, @differences)
+    and @left.is_sound(all, @differences)
+    and @right.is_sound(all, @differences)
+    and @left.gaps.size == @differences.size
+    and @right.gaps.size == @differences.size
+    and every at, difference in @differences {
+      @left.gaps[at].is_right(all, @left.root, difference, difference.span.left)
+        and @right.gaps[at].is_right(all, @right.root, difference, difference.span.right)
     }
 }
 
@@ -255,15 +272,11 @@ spec fn Inquiry.is_about(self, all: Formulas, sides: Sides, differences: [Differ
     and @right.root == sides.right
 }
 
-spec fn Inquiry.has_traced(self, all: Formulas, position: Size, department: Department) -> Bool {
-  @trails.get(position) is some(trails)
-    and trails.0.has_traced(all, @left.root, department)
-    and trails.1.has_traced(all, @right.root, department)
-}
-
 spec fn Inquiry.has_searched(self, all: Formulas, department: Department) -> Bool {
   every at, difference in @differences {
-    if difference.departments.has(department) { @has_traced(all, at, department) }
+    if difference.departments.has(department) {
+      @left.has_traced(all, at, department) and @right.has_traced(all, at, department)
+    }
   }
 }
 

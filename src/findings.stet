@@ -4,8 +4,8 @@ part proofs/findings
 import ./comparison { Difference, Sides, are_longest }
 import ./coverage { Account, Coverage, Operator, Range }
 import ./formulas { Department, Formulas, Node, NodeId, in_reading_order }
-import ./gaps { Gap, RangeNode, Ranges }
-import ./routes { brings_in, gets_into, is_on_route }
+import ./gaps { Gap, Outline }
+import ./routes { brings_in, gets_into, is_never_brought_in, is_on_route }
 import ./statement { Statement }
 
 // Why one side of a check has its weight in a region.
@@ -224,35 +224,19 @@ fn Side.new(all: Formulas, root: NodeId, differences: [Difference], weights: [In
   // A check that holds needs no explaining, so its formulas aren't walked.
   if differences.is_empty() { return Side { root } }
 
-  var ranges = List<RangeNode>(), gates = List<Gate>()
-  ids = in_reading_order(all.nodes, root, _ => true)
-  for at, id in ids {
-    invariant every done in ids[..at] {
-      if all.nodes.get(done) is some(:accounts(range)) { ranges.has(RangeNode { id: done, range }) }
-    }
-
-    match all.nodes[id] {
-      :accounts(range) => ranges.push(RangeNode { id, range })
-      :filtered(inner, _) | :combined(:without, inner, _) => gates.push(Gate { id, inner })
-      :nothing | :subtotal(_) | :combined(:plus | :minus, _, _) => {}
-    }
-  }
-
-  prove every account: Account, department: Department {
-    if gets_into(all, root, account, department) {
-      any node in ranges { node.range.has(account) }
-    }
-  } by {
-    routes.every_weight_has_a_source(all, root, account, department)
-    routes_are_listed(all, ids, root, account, department)
-  }
-
-  sorted = Ranges.new(ranges)
+  outline = Outline.new(all, root)
   trails = List.filled_by(
     differences.size,
-    at => Trail.new(sorted, differences[at].span.accounts, weights[at]),
+    at => Trail.new(outline, differences[at].span.accounts, weights[at]),
   )
-  Side { root, gates, trails, gaps: gaps.find(all, root, differences, weights) }
+  Side { root, gates: gates_in(outline), trails, gaps: gaps.find(outline, differences, weights) }
+}
+
+fn gates_in(outline: Outline) -> List<Gate> {
+  outline.ids.filter_map(id => match outline.all.nodes[id] {
+    :filtered(inner, _) | :combined(:without, inner, _) => Gate { id, inner }
+    :nothing | :accounts(_) | :subtotal(_) | :combined(:plus | :minus, _, _) => none
+  })
 }
 
 // Adds one department to the trails at these positions.
@@ -305,20 +289,20 @@ type Trail {
   barriers: Set<NodeId> = Set(),
 }
 
-// A weight of 0 is `absent` if none of the side's ranges has the accounts, and otherwise `dropped`.
-type Standing = counted | dropped | absent
+// How much a trail has to look for. Skipping the search of an absent one only saves time, since it
+// would find nothing.
+type Standing =
+  | counted  // The weight isn't 0, so only the sources are wanted.
+  | dropped  // It's 0 though a range has some of the accounts, so the barriers are wanted too.
+  | absent   // None of the side's ranges has any of the accounts.
 
-fn Trail.new(ranges: Ranges, accounts: Range, weight: Int) -> Trail {
+fn Trail.new(outline: Outline, accounts: Range, weight: Int) -> Trail {
   claim result.accounts == accounts and result.on_routes.is_empty()
-  claim if result.standing is :absent {
-    every node in ranges.nodes {
-      node.range.last < accounts.first or accounts.last < node.range.first
-    }
-  }
+  claim if result.standing is :absent { is_never_brought_in(outline.all, outline.root, accounts) }
 
   if weight != 0 { return Trail { accounts, standing: :counted } }
 
-  Trail { accounts, standing: if ranges.gap_around(accounts) is none { :dropped } else { :absent } }
+  Trail { accounts, standing: if outline.has_range_in(accounts) { :dropped } else { :absent } }
 }
 
 fn Trail.search(edit self, reach: Reach, root: NodeId, gates: [Gate]) {
@@ -391,7 +375,7 @@ fn Trail.sources(self, all: Formulas, root: NodeId) -> List<NodeId> {
       ids.has(id)
     }
   } by {
-    routes_are_listed(all, ids, root, account, department)
+    routes.routes_are_listed(all, ids, root, account, department)
   }
 
   ids.filter(id => all.nodes[id] is :accounts(_) | :subtotal(_))

@@ -1,73 +1,54 @@
-// Finds the ranges that an omission falls between.
+// Lists a side's ranges, and finds the two that an omission falls between.
 part proofs/gaps
 
 import bitset { BitSet }
 import ./comparison { Difference }
-import ./coverage { Range }
+import ./coverage { Account, Range }
 import ./formulas { Department, Formulas, NodeId, in_reading_order }
-import ./routes { are_nearest, passes_filters, serving_range }
+import ./routes { are_nearest, gets_into, is_never_brought_in, passes_filters, serving_range }
 
 pub data RangeNode { id: NodeId, range: Range }
 
 // The nearest ranges on either side of some accounts.
 pub data Gap { below: RangeNode? = none, above: RangeNode? = none }
 
-pub type Ranges {
-  pub readonly nodes: List<RangeNode>,  // in order of their first accounts
-  furthest: List<RangeNode>,            // for each of those, the one up to there that ends last
+// The nodes and ranges of one side of a check, listed once for all of its differences.
+pub type Outline {
+  pub readonly all: read Formulas,
+  pub readonly root: NodeId,
+  pub readonly ids: List<NodeId>,  // in reading order
+  ranges: Ranges,                  // all of them, whichever departments they serve
 }
-  claim @furthest.size == @nodes.size and every j, later in @nodes {
-    @nodes.has(@furthest[j]) and every i in 0..=j {
-      @nodes[i].range.first <= later.range.first and @nodes[i].range.last <= @furthest[j].range.last
-    }
+  claim @ids.has(@root) and are_closed(@ids, @all) and are_ranges_among(@ranges.nodes, @ids, @all)
+
+pub fn Outline.new(all: Formulas, root: NodeId) -> Outline {
+  claim result.all == all and result.root == root
+
+  ids = in_reading_order(all.nodes, root, _ => true)
+  var nodes = List<RangeNode>()
+  for at, id in ids {
+    invariant are_ranges_among(nodes, ids[..at], all)
+
+    if all.nodes[id] is :accounts(range) { nodes.push(RangeNode { id, range }) }
   }
 
-  claim every j, node in @furthest { node.range.first <= @nodes[j].range.first }
-
-// Of two ranges that end together the wider is nearer. Any other tie goes to the earlier in
-// `nodes`.
-pub fn Ranges.new(take nodes: List<RangeNode>) -> Ranges {
-  claim every node: RangeNode { result.nodes.has(node) == (old nodes).has(node) }
-
-  nodes.sort_by(node => node.range.first)
-  var furthest = List<RangeNode>()
-  for at, node in nodes {
-    invariant furthest.size == at
-    invariant every j in 0..at {
-      nodes.has(furthest[j])
-        and furthest[j].range.first <= nodes[j].range.first
-        and every i in 0..=j { nodes[i].range.last <= furthest[j].range.last }
-    }
-
-    leader = furthest.last() else node
-    furthest.push(if node.range.last > leader.range.last { node } else { leader })
-  }
-
-  Ranges { nodes, furthest }
+  Outline { all, root, ids, ranges: Ranges.new(nodes) }
 }
 
-// Returns none if one of the ranges has any of these accounts.
-pub fn Ranges.gap_around(self, accounts: Range) -> Gap? {
-  claim if result is none {
-    any node in @nodes {
-      accounts.first <= node.range.last and node.range.first <= accounts.last
+// Whether any of the side's ranges has any of these accounts, even one that serves no department.
+pub fn Outline.has_range_in(self, accounts: Range) -> Bool {
+  claim if not result { is_never_brought_in(@all, @root, accounts) }
+
+  prove every account: Account, department: Department {
+    if gets_into(@all, @root, account, department) {
+      any node in @ranges.nodes { node.range.has(account) }
     }
+  } by {
+    routes.every_weight_has_a_source(@all, @root, account, department)
+    routes.routes_are_listed(@all, @ids, @root, account, department)
   }
 
-  claim if result is some(gap) {
-    (if gap.below is some(node) { @nodes.has(node) and node.range.last < accounts.first })
-      and (if gap.above is some(node) { @nodes.has(node) and accounts.last < node.range.first })
-      and every node in @nodes {
-        (gap.below is some(below) and node.range.last <= below.range.last)
-          or (gap.above is some(above) and above.range.first <= node.range.first)
-      }
-  }
-
-  started = @nodes.partition_point(node => node.range.first <= accounts.last)
-  below = @furthest[..started].last()
-  if below is some(node) and node.range.last >= accounts.first { return none }
-
-  Gap { below, above: @nodes.get(started) }
+  @ranges.overlaps(accounts)
 }
 
 // The gap has the nearest ranges that serve the region if the side's weight is 0, and else none.
@@ -85,11 +66,12 @@ pub spec fn Gap.is_right(
   }
 }
 
-// Returns a gap for each region, given the side's weight in each.
-pub fn find(all: Formulas, side: NodeId, regions: [Difference], weights: [Int]) -> List<Gap> {
+// Returns a gap for each region, given the side's weight in each. This alone decides the `nearest`
+// rows, and it goes by just the ranges that serve the region.
+pub fn find(side: Outline, regions: [Difference], weights: [Int]) -> List<Gap> {
   require weights.size == regions.size
   claim result.size == regions.size
-    and every at, gap in result { gap.is_right(all, side, regions[at], weights[at]) }
+    and every at, gap in result { gap.is_right(side.all, side.root, regions[at], weights[at]) }
 
   var gaps = List.filled(regions.size, Gap {})
   omitted = List.filled_by(regions.size, at => at).filter(at => weights[at] == 0)
@@ -106,20 +88,20 @@ pub fn find(all: Formulas, side: NodeId, regions: [Difference], weights: [Int]) 
     wanted.add_all(BitSet.of(departments))
   }
 
-  served = served_ranges(all, side, wanted)
+  served = served_ranges(side, wanted)
   for departments, positions in by_departments {
     invariant gaps.size == regions.size and every at, gap in gaps {
-      gap.is_right(all, side, regions[at], weights[at])
+      gap.is_right(side.all, side.root, regions[at], weights[at])
         or (weights[at] == 0 and _rest.has(regions[at].departments))
     }
 
     ranges = serving(served, departments)
-    prove are_serving(ranges, all, side, departments)
+    prove are_serving(ranges, side.all, side.root, departments)
     spec before = gaps
     for done, at in positions {
       invariant gaps.size == regions.size and every other, gap in gaps {
         if positions[..done].has(other) {
-          gap.is_right(all, side, regions[other], 0)
+          gap.is_right(side.all, side.root, regions[other], 0)
         } else {
           gap == before[other]
         }
@@ -130,14 +112,6 @@ pub fn find(all: Formulas, side: NodeId, regions: [Difference], weights: [Int]) 
   }
 
   gaps
-}
-
-fn Ranges.gap_for(self, region: Difference) -> Gap {
-  claim every all: Formulas, side: NodeId {
-    if are_serving(self, all, side, region.departments) { result.is_right(all, side, region, 0) }
-  }
-
-  @gap_around(region.span.accounts) else Gap {}
 }
 
 // One of a side's ranges, and the departments that pass every filter on some route up from it.
@@ -168,28 +142,13 @@ fn serving(served: [Served], departments: [Department]) -> Ranges {
   Ranges.new(nodes)
 }
 
-// Lists the side's ranges, each with those of the wanted departments that it serves. Of two that
-// start together, the one that's reached first comes first.
-fn served_ranges(all: Formulas, side: NodeId, wanted: BitSet) -> List<Served> {
-  claim are_served(result, all, side, wanted)
+// Gives each of the side's ranges those of the wanted departments that it serves. They stay sorted,
+// which makes it quick to sort any selection of them.
+fn served_ranges(outline: Outline, wanted: BitSet) -> List<Served> {
+  claim are_served(result, outline.all, outline.root, wanted)
 
-  ids = in_reading_order(all.nodes, side, _ => true)
-  by_node = departments_by_node(all, side, ids.sorted(), wanted)
-  var served = List<Served>()
-  for at, id in ids {
-    invariant every done in ids[..at] {
-      if all.nodes.get(done) is some(:accounts(_)) {
-        any entry in served { entry.node.id == done }
-      }
-    }
-
-    :accounts(range) = all.nodes[id] else continue
-    served.push(Served { node: RangeNode { id, range }, departments: by_node[id] })
-  }
-
-  // This makes it quick to sort any selection of them.
-  served.sort_by(entry => entry.node.range.first)
-  served
+  by_node = departments_by_node(outline.all, outline.root, outline.ids.sorted(), wanted)
+  outline.ranges.nodes.map(node => Served { node, departments: by_node[node.id] })
 }
 
 // For each of the side's nodes, finds the wanted departments that pass every filter on some route
@@ -279,4 +238,74 @@ fn pass_down(edit by_node: Map<NodeId, BitSet>, all: Formulas, id: NodeId) {
 
     by_node.get_or_insert(inner, BitSet.new()).add_all(passing)
   }
+}
+
+// Some ranges, sorted so that those around any accounts are quick to find.
+type Ranges {
+  nodes: List<RangeNode>,     // in order of their first accounts
+  furthest: List<RangeNode>,  // for each of those, the one up to there that ends last
+}
+  claim @furthest.size == @nodes.size and every j, later in @nodes {
+    @nodes.has(@furthest[j]) and every i in 0..=j {
+      @nodes[i].range.first <= later.range.first and @nodes[i].range.last <= @furthest[j].range.last
+    }
+  }
+
+  claim every j, node in @furthest { node.range.first <= @nodes[j].range.first }
+
+// Of two ranges that end together the wider is nearer. Any other tie goes to the earlier in
+// `nodes`.
+fn Ranges.new(take nodes: List<RangeNode>) -> Ranges {
+  claim every node: RangeNode { result.nodes.has(node) == (old nodes).has(node) }
+
+  nodes.sort_by(node => node.range.first)
+  var furthest = List<RangeNode>()
+  for at, node in nodes {
+    invariant furthest.size == at
+    invariant every j in 0..at {
+      nodes.has(furthest[j])
+        and furthest[j].range.first <= nodes[j].range.first
+        and every i in 0..=j { nodes[i].range.last <= furthest[j].range.last }
+    }
+
+    leader = furthest.last() else node
+    furthest.push(if node.range.last > leader.range.last { node } else { leader })
+  }
+
+  Ranges { nodes, furthest }
+}
+
+// How many of the ranges start no later than these accounts end.
+fn Ranges.count_started(self, accounts: Range) -> Size {
+  @nodes.partition_point(node => node.range.first <= accounts.last)
+}
+
+fn Ranges.overlaps(self, accounts: Range) -> Bool {
+  claim result == any node in @nodes {
+    accounts.first <= node.range.last and node.range.first <= accounts.last
+  }
+
+  @furthest[..@count_started(accounts)].last() is some(node) and node.range.last >= accounts.first
+}
+
+// The gap is empty if one of the ranges has any of the region's accounts.
+fn Ranges.gap_for(self, region: Difference) -> Gap {
+  claim every all: Formulas, side: NodeId {
+    if are_serving(self, all, side, region.departments) { result.is_right(all, side, region, 0) }
+  }
+
+  if @overlaps(region.span.accounts) { Gap {} } else { @gap_around(region.span.accounts) }
+}
+
+fn Ranges.gap_around(self, accounts: Range) -> Gap {
+  proved require not @overlaps(accounts)
+  claim if result.below is some(node) { @nodes.has(node) and node.range.last < accounts.first }
+  claim if result.above is some(node) { @nodes.has(node) and accounts.last < node.range.first }
+  claim every node in @nodes {
+    (result.below is some(below) and node.range.last <= below.range.last)
+      or (result.above is some(above) and above.range.first <= node.range.first)
+  }
+
+  started = @count_started(accounts)
+  Gap { below: @furthest[..started].last(), above: @nodes.get(started) }
 }

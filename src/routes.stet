@@ -26,6 +26,13 @@ pub spec fn gets_into(all: Formulas, id: NodeId, account: Account, department: D
   }
 }
 
+// None of these accounts gets into the node, in any department.
+pub spec fn is_never_brought_in(all: Formulas, id: NodeId, accounts: Range) -> Bool {
+  every account: Account, department: Department {
+    not (accounts.has(account) and gets_into(all, id, account, department))
+  }
+}
+
 // The pair gets into the node `top` by way of the node `id`.
 pub spec fn is_on_route(
   all: Formulas,
@@ -147,6 +154,44 @@ pub proof fn every_weight_has_a_source(
     some(:combined(_, left, right)) => {
       every_weight_has_a_source(all, left, account, department)
       every_weight_has_a_source(all, right, account, department)
+    }
+  }
+}
+
+// A walk that stops only where the pair doesn't get through has listed all of the pair's routes.
+pub proof fn routes_are_listed(
+  all: Formulas,
+  ids: [NodeId],
+  top: NodeId,
+  account: Account,
+  department: Department,
+) {
+  require if gets_into(all, top, account, department) { ids.has(top) }
+  require every id in ids {
+    every inner: NodeId {
+      if all.nodes.get(id) is some(node)
+          and node.is_fed_by(inner)
+          and is_on_route(all, top, inner, account, department) {
+        ids.has(inner)
+      }
+    }
+  }
+
+  claim every id: NodeId {
+    if is_on_route(all, top, id, account, department) { ids.has(id) }
+  }
+
+  decreases top
+
+  if gets_into(all, top, account, department) {
+    prove every inner: NodeId {
+      if all.nodes[top].is_fed_by(inner) {
+        every id: NodeId {
+          if is_on_route(all, inner, id, account, department) { ids.has(id) }
+        }
+      }
+    } by {
+      routes_are_listed(all, ids, inner, account, department)
     }
   }
 }

@@ -162,53 +162,11 @@ proof fn step_loses_nothing(
   }
 }
 
-// A walk that stops only where the pair doesn't get through has listed all of the pair's routes.
-proof fn routes_are_listed(
-  all: Formulas,
-  ids: [NodeId],
-  top: NodeId,
-  account: Account,
-  department: Department,
-) {
-  require if gets_into(all, top, account, department) { ids.has(top) }
-  require every id in ids {
-    every inner: NodeId {
-      if all.nodes.get(id) is some(node)
-          and node.is_fed_by(inner)
-          and is_on_route(all, top, inner, account, department) {
-        ids.has(inner)
-      }
-    }
-  }
-
-  claim every id: NodeId {
-    if is_on_route(all, top, id, account, department) { ids.has(id) }
-  }
-
-  decreases top
-
-  if gets_into(all, top, account, department) {
-    prove every inner: NodeId {
-      if all.nodes[top].is_fed_by(inner) {
-        every id: NodeId {
-          if is_on_route(all, inner, id, account, department) { ids.has(id) }
-        }
-      }
-    } by {
-      routes_are_listed(all, ids, inner, account, department)
-    }
-  }
-}
-
 // The trail blames no node wrongly, and only gives up on accounts that nothing brings in.
 spec fn Trail.is_sound(self, all: Formulas, root: NodeId, region: Difference) -> Bool {
   @accounts == region.span.accounts
     and (every id in @on_routes { brings_in(all, root, id, region) })
-    and if @standing is :absent {
-      every account: Account, department: Department {
-        not (@accounts.has(account) and gets_into(all, root, account, department))
-      }
-    }
+    and if @standing is :absent { is_never_brought_in(all, root, @accounts) }
 }
 
 // The trail has all of this department's routes.

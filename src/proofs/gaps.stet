@@ -1,6 +1,16 @@
 // The terms and lemmas behind the claims of gaps.stet.
 part of gaps
 
+// These are just the ranges among those nodes.
+spec fn are_ranges_among(ranges: [RangeNode], ids: [NodeId], all: Formulas) -> Bool {
+  (every node in ranges {
+    ids.has(node.id) and all.nodes.get(node.id) == :accounts(node.range)
+  })
+    and every id in ids {
+      if all.nodes.get(id) is some(:accounts(range)) { ranges.has(RangeNode { id, range }) }
+    }
+}
+
 // These are just the side's ranges that serve any of the departments.
 spec fn are_serving(
   ranges: Ranges,

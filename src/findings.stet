@@ -1,4 +1,14 @@
 // Traces each difference back to the terms that caused it. The verdict doesn't depend on this.
+//
+// Each check has an `Inquiry`, with a `Side` for its left and its right. For each of the check's
+// differences, a side has a `Trail`, which collects the sources and barriers, and a `Gap`, which
+// has the nearest ranges. The gaps are found at the start, by gaps.stet.
+//
+// The trails are filled a department at a time, so that only one department's coverages are ever
+// in memory. `explain` makes a `Reach`, which says what gets into each node in that department, and
+// shows it to every inquiry. Each trail whose difference has the department then takes a `Walk`
+// down from the top of its side, through the nodes that its accounts get into. At the end, a trail
+// and its gap become the side's `Causes`.
 part proofs/findings
 
 import ./comparison { Difference, Sides, are_longest }

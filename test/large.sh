@@ -1,15 +1,14 @@
 #!/bin/sh
 # Runs the built program, $PROGRAM, on statements that are far larger than a real one.
 set -eu
+. "$(dirname "$0")/helpers.sh"
 
 # Checks a file that has differences, and counts the rows of the report that match a pattern.
 # Any more arguments are options for the check.
 expect_rows() {
   file=$1 count=$2 pattern=$3
   shift 3
-  code=0
-  "$PROGRAM" check "$file" "$@" > out || code=$?
-  [ "$code" = 1 ] || { echo "$file: expected exit code 1, but got $code"; exit 1; }
+  expect_exit 1 "$PROGRAM" check "$file" "$@"
   rows=$(grep -c -- "$pattern" out || true)
   if [ "$rows" != "$count" ]; then
     echo "$file: expected $count rows with '$pattern', but got $rows"
@@ -64,10 +63,8 @@ expect_rows nested 1 'Omission: account 1 in G99999$'
 [ "$(grep -c '^G[0-9]*: 100, 110$' out)" = 100000 ]
 
 echo 'group G0 = G99999' >> circle
-code=0
-"$PROGRAM" groups circle 2> err || code=$?
-[ "$code" = 2 ]
-grep -q 'circle:2:7: G99999 depends on itself' err
+expect_exit 2 "$PROGRAM" groups circle
+expect_text err 'circle:2:7: G99999 depends on itself'
 
 # 20,000 departments in 2,000 groups, and a range that takes half of them.
 awk 'BEGIN {

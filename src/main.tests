@@ -1,10 +1,9 @@
 // These tests run the real main on a simulated machine.
 import random
 import server/scenarios { CommandResult, run_command, start_command, write_file }
+import ./helpers { dash_advice }
 import ./model { Sample }
 import ./model_report
-
-const dash_advice = "write `..` for a range, or put the second number in parentheses to subtract it"
 
 // Runs a command on a machine whose file `in` holds the text, and whose file `chart` the chart.
 fn expect_run(arguments: Str, text: Str, expected: CommandResult, chart: Str = "") {

@@ -1,10 +1,6 @@
 import random
+import ./helpers { refusal }
 import ./model { Sample }
-
-fn refusal(text: Str) -> Text {
-  _ = read(text) catch e { return "{e.line}:{e.column}: {e.message}" }
-  "accepted"
-}
 
 fn holds(text: Str) -> Bool { read(text).differences()[0].is_empty() }
 
@@ -36,13 +32,13 @@ test "a range of departments may have numbers of any length" {
   huge = "9".repeat(40)
   declared = "departments {huge}, 1{huge}, 2{huge}, 7"
   expect holds("{declared}  check 1 in 8..1{huge} = 1 in {huge}, 1{huge}")
-  expect refusal("{declared}\nline A = 1 in 2{huge}..1{huge}")
+  expect refusal(read, "{declared}\nline A = 1 in 2{huge}..1{huge}")
     == "2:15: this range ends before it starts"
 }
 
 test "a range has to take a department" {
   declared = each("", "departments 99, 200, 150a")
-  expect refusal("{declared}\nline A = 1 not in 100..199")
+  expect refusal(read, "{declared}\nline A = 1 not in 100..199")
     == "2:19: there's no department in this range"
 }
 
@@ -51,20 +47,23 @@ test "a line and a department may share a name, and names differ by their case" 
 }
 
 test "a name has to be declared exactly once" {
-  expect refusal("line A = Payrol") == "1:10: there's no line named Payrol"
-  expect refusal("check 1 = 1 except \"No such\"") == "1:20: there's no line named \"No such\""
-  expect refusal("departments Sales\nline A = 1 not in sales")
+  expect refusal(read, "line A = Payrol") == "1:10: there's no line named Payrol"
+  expect refusal(read, "check 1 = 1 except \"No such\"")
+    == "1:20: there's no line named \"No such\""
+  expect refusal(read, "departments Sales\nline A = 1 not in sales")
     == "2:19: there's no department named sales"
-  expect refusal("line A = 1\nline \"A\" = 2") == "2:6: there's already a line named A"
-  expect refusal("departments A, B\ndepartments A") == "2:13: there's already a department named A"
-  expect refusal("departments \"R&D\", \"R&D\"")
+  expect refusal(read, "line A = 1\nline \"A\" = 2") == "2:6: there's already a line named A"
+  expect refusal(read, "departments A, B\ndepartments A")
+    == "2:13: there's already a department named A"
+  expect refusal(read, "departments \"R&D\", \"R&D\"")
     == "1:20: there's already a department named \"R&D\""
 }
 
 test "a line can't depend on itself" {
-  expect refusal("line A = A") == "1:6: A depends on itself: A > A"
-  expect refusal("line \"P&L\" = \"P&L\"") == "1:6: \"P&L\" depends on itself: \"P&L\" > \"P&L\""
-  expect refusal("line A = 1 + (B)\nline B = 2 except C\nline C = A")
+  expect refusal(read, "line A = A") == "1:6: A depends on itself: A > A"
+  expect refusal(read, "line \"P&L\" = \"P&L\"")
+    == "1:6: \"P&L\" depends on itself: \"P&L\" > \"P&L\""
+  expect refusal(read, "line A = 1 + (B)\nline B = 2 except C\nline C = A")
     == "1:6: A depends on itself: A > B > C > A"
 }
 
@@ -99,7 +98,7 @@ test "a mistake in a group is refused with its place, though nothing uses the gr
     ("group G = A, G", "2:7: G depends on itself: G > G"),
     ("group F = G  group G = H  group H = A, G", "2:20: G depends on itself: G > H > G"),
   )
-  expect refusal("departments A, 5  line L = 1\n{group}\ndepartments B") == message
+  expect refusal(read, "departments A, 5  line L = 1\n{group}\ndepartments B") == message
 }
 
 // What may follow `except`, and whether it could mean some of the departments in the test below.
@@ -147,7 +146,7 @@ test "an exclusion is refused just where it follows its term's filter and could 
     ("1..9 except (5 in HQ)", false),
   ] {
     for (excluded, is_like_departments) in exclusions {
-      found = refusal("{before}{term} except # why\n  {excluded}{after}\n{declared}")
+      found = refusal(read, "{before}{term} except # why\n  {excluded}{after}\n{declared}")
       if has_filter and is_like_departments {
         expect found.starts_with("2:3: ") and found.contains("could mean departments")
       } else if ["HQ", "\"HQ\"", "9a", "\"010\"", "Plants"].has(excluded) {

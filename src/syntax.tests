@@ -1,9 +1,4 @@
-const dash_advice = "write `..` for a range, or put the second number in parentheses to subtract it"
-
-fn refusal(text: Str) -> Text {
-  _ = parse(text) catch e { return "{e.line}:{e.column}: {e.message}" }
-  "accepted"
-}
+import ./helpers { dash_advice, refusal }
 
 test "a formula may run over several lines, with comments" {
   file =
@@ -27,14 +22,15 @@ test "a name may begin with a keyword or a digit" {
 }
 
 test "what could be read in two ways is refused" {
-  expect refusal("line A = 4000-4999") == "1:14: {dash_advice}"
-  expect refusal("line A = 1 in 100-200") == "1:18: {dash_advice}"
-  expect refusal("line A = 4000 - 4999") == "1:15: {dash_advice}"
-  expect refusal("line A = 1..9 except 5 in Sales")
+  expect refusal(parse, "line A = 4000-4999") == "1:14: {dash_advice}"
+  expect refusal(parse, "line A = 1 in 100-200") == "1:18: {dash_advice}"
+  expect refusal(parse, "line A = 4000 - 4999") == "1:15: {dash_advice}"
+  expect refusal(parse, "line A = 1..9 except 5 in Sales")
     == "1:24: add parentheses, to show what this filter applies to"
-  expect refusal("line A = 1..9 except (5 in Sales)") == "accepted"
-  expect refusal("line 4000 = 1") == "1:6: a line's name can't be a number"
-  expect refusal("check 1 = 1 # fine\rcheck 1 = 2") == "1:19: a line has to end with LF or CR LF"
+  expect refusal(parse, "line A = 1..9 except (5 in Sales)") == "accepted"
+  expect refusal(parse, "line 4000 = 1") == "1:6: a line's name can't be a number"
+  expect refusal(parse, "check 1 = 1 # fine\rcheck 1 = 2")
+    == "1:19: a line has to end with LF or CR LF"
 }
 
 // What may be written beside a dash, and its value if it's an unquoted number.
@@ -80,7 +76,8 @@ test "a dash is refused just where it could be meant as a range, and otherwise s
           is_unspaced = low is not none and "{before}{after}{second}"[0].is_digit()
           if is_unspaced or (is_like_range and not before.contains("\n")) {
             rows = start.lines()
-            expect refusal(text) == "{rows.size}:{rows[rows.size - 1].size + 1}: {dash_advice}"
+            expect refusal(parse, text)
+              == "{rows.size}:{rows[rows.size - 1].size + 1}: {dash_advice}"
           } else {
             expect parse(text).definitions[0].terms.last() is some(term)
               and term.is_subtracted
@@ -94,22 +91,22 @@ test "a dash is refused just where it could be meant as a range, and otherwise s
 
 test "a department's number is compared by its value, however long it is" {
   huge = "9".repeat(40)
-  expect refusal("line A = 1 in {huge} - 5") == "accepted"
-  expect refusal("line A = 1 in {"0".repeat(40)}4 - 5") == "1:57: {dash_advice}"
-  expect refusal("line A = 1 in {huge} - 1{huge}") == "1:56: {dash_advice}"
+  expect refusal(parse, "line A = 1 in {huge} - 5") == "accepted"
+  expect refusal(parse, "line A = 1 in {"0".repeat(40)}4 - 5") == "1:57: {dash_advice}"
+  expect refusal(parse, "line A = 1 in {huge} - 1{huge}") == "1:56: {dash_advice}"
 }
 
 test "a range of departments has two unquoted numbers, in order, and declares nothing" {
-  expect refusal("line A = 1 in B, 10..009") == "1:18: this range ends before it starts"
-  expect refusal("line A = 1 in 010..10, 9..010") == "accepted"
-  expect refusal("line A = 1 in {each("\"1\"", "B", "1a")}..9") == "1:15: {expected_end}"
-  expect refusal("line A = 1 in 1..{each("\"9\"", "B", "9a", "")}") == "1:18: {expected_end}"
-  expect refusal("departments A, 100..199") == "1:19: `departments` takes no ranges"
+  expect refusal(parse, "line A = 1 in B, 10..009") == "1:18: this range ends before it starts"
+  expect refusal(parse, "line A = 1 in 010..10, 9..010") == "accepted"
+  expect refusal(parse, "line A = 1 in {each("\"1\"", "B", "1a")}..9") == "1:15: {expected_end}"
+  expect refusal(parse, "line A = 1 in 1..{each("\"9\"", "B", "9a", "")}") == "1:18: {expected_end}"
+  expect refusal(parse, "departments A, 100..199") == "1:19: `departments` takes no ranges"
 }
 
 test "a check can't hide in a comment, after what only looks like a line break" {
   line_break = each("\u{B}", "\u{85}", "\u{2028}", "\u{2029}")
-  expect refusal("check 1 = 1 # fine{line_break}check 1 = 2")
+  expect refusal(parse, "check 1 = 1 # fine{line_break}check 1 = 2")
     == "1:19: a line has to end with LF or CR LF"
 }
 
@@ -120,12 +117,12 @@ test "a comment can't be made to look like a check" {
     "#\u{1B}Echeck 1 = 2",          // This escape moves a terminal to the next line.
     "#\u{202E}2 = 1 kcehc",         // This is shown from right to left.
   )
-  expect refusal("check 1 = 1\n{disguised}").starts_with("2:")
+  expect refusal(parse, "check 1 = 1\n{disguised}").starts_with("2:")
 }
 
 test "a comment may hold tabs and any language, and a character that's refused is named" {
-  expect refusal("check 1 = 1\t#\tcafé\u{A0}€ 売上 הכנסות هزینه\u{200C}ها\r\n") == "accepted"
-  expect refusal("check 1 = 1\n# é\u{202E}") == "2:4: remove the invisible character U+202E"
+  expect refusal(parse, "check 1 = 1\t#\tcafé\u{A0}€ 売上 הכנסות هزینه\u{200C}ها\r\n") == "accepted"
+  expect refusal(parse, "check 1 = 1\n# é\u{202E}") == "2:4: remove the invisible character U+202E"
 }
 
 // It has a quoted name in each place that takes one.
@@ -146,7 +143,7 @@ test "an invisible character is accepted in a comment, and refused at its place 
       var changed = copy rows
       marked = "{before}{invisible}{row[before.size..]}"
       changed[at] = marked
-      found = refusal(changed.join("\n"))
+      found = refusal(parse, changed.join("\n"))
       if before.contains(" #") {
         expect found == "accepted"
       } else if before.count("\"") % 2 == 1 {
@@ -164,25 +161,27 @@ test "other look-alikes are accepted in a name" {
 }
 
 test "a mistake is reported with its place" {
-  expect refusal("line A = 9..1") == "1:10: this range ends before it starts"
-  expect refusal("line A = 1..") == "1:13: {expected_account}"
-  expect refusal("line A = 1000000000000000000") == "1:10: {expected_account}"
-  expect refusal("line A = 99999999999999999999999") == "1:10: {expected_account}"
-  expect refusal("line A = 1 +\nline B = 2") == "2:1: expected an account, a range or a line's name"
-  expect refusal("line A = 1 not Sales") == "1:16: expected `in`"
-  expect refusal("departments A,\ncheck 1 = 1") == "2:1: expected a department"
-  expect refusal("line \"A = 1\n") == "1:12: expected a closing quote"
-  expect refusal("line \" \" = 1") == "1:6: a name can't be blank"
-  expect refusal("line A = (1") == "1:12: expected `)`"
-  expect refusal("line A = 1\n  2").starts_with("2:3: expected `departments`")
-  expect refusal("line A = 4000.10").starts_with("1:14: expected `departments`")
-  expect refusal("line A = {"(".repeat(5000)}").ends_with("the parentheses are nested too deeply")
+  expect refusal(parse, "line A = 9..1") == "1:10: this range ends before it starts"
+  expect refusal(parse, "line A = 1..") == "1:13: {expected_account}"
+  expect refusal(parse, "line A = 1000000000000000000") == "1:10: {expected_account}"
+  expect refusal(parse, "line A = 99999999999999999999999") == "1:10: {expected_account}"
+  expect refusal(parse, "line A = 1 +\nline B = 2")
+    == "2:1: expected an account, a range or a line's name"
+  expect refusal(parse, "line A = 1 not Sales") == "1:16: expected `in`"
+  expect refusal(parse, "departments A,\ncheck 1 = 1") == "2:1: expected a department"
+  expect refusal(parse, "line \"A = 1\n") == "1:12: expected a closing quote"
+  expect refusal(parse, "line \" \" = 1") == "1:6: a name can't be blank"
+  expect refusal(parse, "line A = (1") == "1:12: expected `)`"
+  expect refusal(parse, "line A = 1\n  2").starts_with("2:3: expected `departments`")
+  expect refusal(parse, "line A = 4000.10").starts_with("1:14: expected `departments`")
+  expect refusal(parse, "line A = {"(".repeat(5000)}")
+    .ends_with("the parentheses are nested too deeply")
 }
 
 fn nested(depth: Size) -> Text { "line A = {"(".repeat(depth)}1{")".repeat(depth)}" }
 
-expect refusal(nested(999)) == "accepted"
-expect refusal(nested(1000)).ends_with("the parentheses are nested too deeply")
+expect refusal(parse, nested(999)) == "accepted"
+expect refusal(parse, nested(1000)).ends_with("the parentheses are nested too deeply")
 
 expect spelled("Payroll") == "Payroll"
 expect spelled("Net income") == "\"Net income\""

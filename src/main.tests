@@ -1,20 +1,10 @@
 // These tests run the real main on a simulated machine.
 import random
 import server/scenarios { CommandResult, run_command, start_command, write_file }
+import ./end_to_end/command { expect_run, printed_list, refused, with_files }
 import ./helpers { dash_advice }
 import ./model { Sample }
 import ./model_report
-
-// Runs a command on a machine whose file `in` holds the text, and whose file `chart` the chart.
-fn expect_run(arguments: Str, text: Str, expected: CommandResult, chart: Str = "") {
-  scenarios.run(main, autostart: false, files: [("in", text), ("chart", chart)], () => {
-    expect run_command(arguments) == expected
-  })
-}
-
-fn refused(message: Str) -> CommandResult {
-  CommandResult { exit_code: 2, stderr: "once: {message}\n" }
-}
 
 test "an account that's added twice and subtracted once counts once" with scenarios {
   expect_run(
@@ -254,7 +244,7 @@ test "any mix of `kept out` rows keeps every exclusion, and at most ten filters"
   }
 
   text.add(each("\ncheck T = T + 5 in A", "\ncheck T + 5 in A = T"))
-  scenarios.run(main, autostart: false, files: [("in", text)], () => {
+  with_files(text, () => {
     expect run_command("check in").stdout
       .contains("    T has weight 0\n{rows}      in:1: nearest below: T adds 4\n")
   })
@@ -894,7 +884,7 @@ test "a mistake in any term of a random statement is refused, with its place" wi
     ("+ 1-2", 4, dash_advice),
     ("+ 1 - 2", 5, dash_advice),
   )
-  scenarios.run(main, autostart: false, () => {
+  with_files(() => {
     rows = sample.text.lines()
     for at, row in rows {
       if not row.starts_with("+") and not row.starts_with("-") { continue }
@@ -1041,14 +1031,14 @@ test "a zero-width space can't make two lines that print alike" with scenarios {
 }
 
 test "a file that isn't UTF-8 is refused" with scenarios {
-  scenarios.run(main, autostart: false, () => {
+  with_files(() => {
     write_file("in", concat(["check 1 = 1 # caf", [0xE9]]))
     expect run_command("check in") == refused("in: it isn't UTF-8 text")
   })
 }
 
 test "a mistake in the command exits with 2, and gives no verdict" with scenarios {
-  scenarios.run(main, autostart: false, files: [("in", "check 1 = 1")], () => {
+  with_files("check 1 = 1", () => {
     for arguments in ["", "check", "verify in", "check in in", "check in --chart", "check in -x"] {
       expect run_command(arguments) is CommandResult { exit_code: 2, stdout: "", .. }
     }
@@ -1070,7 +1060,7 @@ test "a weight that overflows is refused, and doesn't wrap around to 0" with sce
 }
 
 test "a reader that goes away ends the tool with 141" with scenarios {
-  scenarios.run(main, autostart: false, files: [("in", "check 1 = 1")], () => {
+  with_files("check 1 = 1", () => {
     process = start_command("check in")
     process.close_output()
     expect process.wait_for_exit(1m) == 141
@@ -1080,7 +1070,7 @@ test "a reader that goes away ends the tool with 141" with scenarios {
 const example: [u8] = embed "../examples/income.txt"
 
 test "the example has the three mistakes that it says it has" with scenarios {
-  scenarios.run(main, autostart: false, files: [("in", example.utf8_lossy())], () => {
+  with_files(example.utf8_lossy(), () => {
     headings = run_command("check in").stdout.lines().filter(row => row.contains(": accounts "))
     expect headings == [
       "  Double counting: accounts 6150..6199 in Sales",
@@ -1091,7 +1081,7 @@ test "the example has the three mistakes that it says it has" with scenarios {
 }
 
 fn expect_as_modeled(sample: Sample) {
-  scenarios.run(main, autostart: false, files: [("in", sample.text)], () => {
+  with_files(sample.text, () => {
     var arguments = "check in"
     if sample.chart is some(accounts) {
       write_file("chart", "account,name\n" + accounts.map(n => "{n},A{n}\n").join(""))
@@ -1143,16 +1133,15 @@ test "a region's names stand for just its departments, once each, whatever the g
   inside = names_in(region_mask) + ["Always"]
   outside = names_in(~region_mask) + ["Never"]
   text.add("line L = 1 in {inside.join(", ")}")
-  scenarios.run(main, autostart: false, files: [("in", text)], () => {
-    stdout = run_command("expand in").stdout
-    printed = stdout.trim_prefix("L\n  +1 account 1 in ").trim_suffix("\n")
-    names = printed.trim_prefix("every department but ")
+  with_files(text, () => {
+    printed = printed_list()
     var meant = List<Text>()
-    for name in names.split_text(", ") {
+    for name in printed.names {
       if meanings.get(name) is some(members) { meant.extend(members) } else { meant.push(name) }
     }
 
-    expect meant.sorted() == if names == printed { inside.sorted() } else { outside.sorted() }
+    expect meant.sorted()
+      == if printed.is_every_department_but { outside.sorted() } else { inside.sorted() }
   })
 }
 
@@ -1178,24 +1167,22 @@ test "a list's ranges take just its departments, once each, however they're numb
   declared = unruly_departments(edit rng) + ["Always", "Never"]
 
   // The first two lists are long, so the ones that they leave out are often printed instead.
-  gap = rng.below(declared.size)
+  first_skipped = rng.below(declared.size)
   lists = [
     declared.filter(_ => rng.below(8) > 0),
-    declared.filter(name => not declared[gap..].first_items(4).has(name)),
+    declared.filter(name => not declared[first_skipped..].first_items(4).has(name)),
     declared.filter(_ => rng.below(3) > 0),
   ]
-  scenarios.run(main, autostart: false, () => {
+  with_files(() => {
     for listed in lists {
       inside = declared.filter(name => name == "Always" or (name != "Never" and listed.has(name)))
       write_file("in", "departments {declared.join(", ")}  line L = 1 in {inside.join(", ")}")
-      stdout = run_command("expand in").stdout
-      printed = stdout.trim_prefix("L\n  +1 account 1 in ").trim_suffix("\n")
-      names = printed.trim_prefix("every department but ")
-      expected = declared.filter(name => inside.has(name) == (names == printed))
+      printed = printed_list()
+      expected = declared.filter(name => inside.has(name) != printed.is_every_department_but)
 
       // This needs no model of runs, so it would catch a mistake that the model shares.
       var meant = List<Text>()
-      for name in names.split_text(", ") {
+      for name in printed.names {
         if name.cut_text("..") is (first, some(last)) {
           meant.append(model_report.taken_by(first, last, declared))
         } else {
@@ -1204,7 +1191,7 @@ test "a list's ranges take just its departments, once each, however they're numb
       }
 
       expect meant == expected
-      expect names == model_report.with_ranges(expected, declared)
+      expect printed.names.join(", ") == model_report.with_ranges(expected, declared)
     }
   })
 }

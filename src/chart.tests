@@ -12,7 +12,7 @@ test "a spreadsheet's export is read in any order of rows and columns" {
   expect chart.within(Range { first: 11, last: 19 }).is_empty()
 }
 
-test "other columns may share a heading, or have separators in theirs" {
+test "a chart's unused columns may share a heading, or have separators in theirs" {
   expect refusal(
     each(
       "account,name,Note,note\n10,Cash,,\n",

@@ -155,7 +155,7 @@ test "an invisible character is accepted in a comment, and refused at its place 
   }
 }
 
-test "other look-alikes are accepted in a name" {
+test "a no-break space, a zero-width joiner or a Cyrillic letter is accepted in a name" {
   name = "Net{each("\u{A0}", "\u{200A}", "\u{200C}", "\u{200D}", "\u{2061}", "\u{430}")}"
   expect parse("line \"{name}\" = 1").definitions[0].name.text == name
 }

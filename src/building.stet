@@ -247,7 +247,7 @@ fn Builder.lines_in(self, operand: Operand) -> List<Int> {
   match operand {
     :accounts(_) => []
     :line(name) => [@lines.position(name)]
-    :group(terms) => @lines_used(terms)
+    :parenthesized(terms) => @lines_used(terms)
   }
 }
 
@@ -374,7 +374,7 @@ fn Builder.add_operand(edit self, operand: Operand, term: Term, scope: Scope) ->
   match operand {
     :accounts(range) => @add(:accounts(range), term.offset, "{action} {range}")
     :line(name) => @add(:subtotal(@line_node(name)), term.offset, "{action} {spelled(name.text)}")
-    :group(terms) => @add_formula(terms, Scope { ..scope, is_subtracted })
+    :parenthesized(terms) => @add_formula(terms, Scope { ..scope, is_subtracted })
   }
 }
 

@@ -25,12 +25,12 @@ fn Directory.refuse_unclear_term(self, term: Term) {
     if succeeds and @is_of(file) { meaning.is_clear(term, file) }
   }
 
-  if term.operand is :group(terms) { @refuse_unclear_terms(terms) }
+  if term.operand is :parenthesized(terms) { @refuse_unclear_terms(terms) }
 
   has_filter = term.restrictions.any(restriction => restriction.condition is not :except(..))
   for restriction in term.restrictions {
     :except(excluded, offset) = restriction.condition else continue
-    if excluded is :group(terms) { @refuse_unclear_terms(terms) }
+    if excluded is :parenthesized(terms) { @refuse_unclear_terms(terms) }
     if has_filter and @is_like_departments(excluded) {
       label = excluded.label() else panic("what's in parentheses is never like departments")
       fail scan.new(@text).error_at(
@@ -50,6 +50,6 @@ fn Directory.is_like_departments(self, operand: Operand) -> Bool {
   match operand {
     :accounts(range) => not @numbered_between("{range.first}", "{range.last}").is_empty()
     :line(name) => @departments.positions.has(name.text) or @groups.positions.has(name.text)
-    :group(_) => false
+    :parenthesized(_) => false
   }
 }

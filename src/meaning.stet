@@ -36,7 +36,7 @@ pub spec fn Point.operand_weight(self, operand: Operand) -> Int {
   match operand {
     :accounts(range) => if range.first <= @account <= range.last { 1 } else { 0 }
     :line(name) => @line_weight(name.text)
-    :group(terms) => @formula_weight(terms)
+    :parenthesized(terms) => @formula_weight(terms)
   }
 }
 
@@ -131,7 +131,7 @@ pub spec fn is_clear(term: Term, file: File) -> Bool {
 }
 
 pub spec fn is_clear_inside(operand: Operand, file: File) -> Bool {
-  if operand is :group(terms) { are_clear(terms, file) }
+  if operand is :parenthesized(terms) { are_clear(terms, file) }
 }
 
 pub spec fn is_like_departments(operand: Operand, file: File) -> Bool {
@@ -143,6 +143,6 @@ pub spec fn is_like_departments(operand: Operand, file: File) -> Bool {
       (any department in file.departments { department.text == name.text })
         or any group in file.groups { group.name.text == name.text }
     }
-    :group(_) => false
+    :parenthesized(_) => false
   }
 }

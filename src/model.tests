@@ -17,7 +17,7 @@ pub const blocks: List<Block> = [0, 1, 2, 3, 4, 5, 6, 7].map(n => Block { first:
 // A block and a department, each by its position.
 pub data Pair { block: Int, department: Int }
 
-pub type Operand = accounts(Int, Int) | line(Int) | group(List<Term>)
+pub type Operand = accounts(Int, Int) | line(Int) | parenthesized(List<Term>)
 
 // An item in a list of departments. A range has its ends as they're written.
 pub type Member = department(Int) | range(Text, Text) | group(Group)
@@ -133,7 +133,7 @@ fn Maker.term(edit self, depth: Int) -> Term {
   for _ in 0..[0, 0, 0, 0, 1, 2][@rng.below(6)] {
     var excluded = @operand(depth)
     if has_filter and @is_like_departments(excluded) {
-      excluded = :group([Term { sign: 1, operand: excluded, restrictions: [] }])
+      excluded = :parenthesized([Term { sign: 1, operand: excluded, restrictions: [] }])
     }
 
     restrictions.push(:except(excluded))
@@ -149,7 +149,7 @@ fn Maker.is_like_departments(self, operand: Operand) -> Bool {
       is_between(name, "{blocks[first].first}", "{blocks[last].last}")
     })
     :line(line) => @groups.any(group => group.name == line_names[line])
-    :group(_) => false
+    :parenthesized(_) => false
   }
 }
 
@@ -170,7 +170,7 @@ fn Maker.member(edit self) -> Member {
 fn Maker.operand(edit self, depth: Int) -> Operand {
   choice = @rng.below(6)
   if choice == 0 and depth > 0 {
-    :group(@formula(depth - 1))
+    :parenthesized(@formula(depth - 1))
   } else if choice <= 2 and not @lines.is_empty() {
     :line(@rng.below(@lines.size))
   } else {
@@ -250,7 +250,7 @@ fn write_formula(edit text: Text, edit terms: List<Term>) {
 }
 
 fn write_operand(edit text: Text, edit operand: Operand) {
-  if edit operand is :group(terms) {
+  if edit operand is :parenthesized(terms) {
     text.add("(")
     write_formula(edit text, edit terms)
     text.add(")")
@@ -266,7 +266,7 @@ pub fn Operand.label(self) -> Text {
       if low == high { "{low}" } else { "{low}..{high}" }
     }
     :line(line) => line_names[line]
-    :group(_) => "(...)"
+    :parenthesized(_) => "(...)"
   }
 }
 
@@ -398,7 +398,7 @@ pub fn Sample.terms_in(self, operand: Operand) -> [Term] {
   match operand {
     :accounts(_, _) => []
     :line(line) => @lines[line]
-    :group(terms) => terms
+    :parenthesized(terms) => terms
   }
 }
 

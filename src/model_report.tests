@@ -199,7 +199,7 @@ fn Side.new(sample: Sample, terms: [Term], name: Str) -> Side {
     some(:accounts(first, last)) => {
       Side { label: Operand.accounts(first, last).label(), owner: name, terms }
     }
-    some(:group(_)) | none => Side { label: name, owner: name, terms }
+    some(:parenthesized(_)) | none => Side { label: name, owner: name, terms }
   }
 }
 
@@ -213,7 +213,7 @@ fn Side.rows(self, sample: Sample, region: Region, weight: Int) -> List<Text> {
   var rows: List<Text> = ["    {@label} has weight {signed(weight)}"]
   for mention in @mentions(
     sample,
-    term => term.operand is :group(_) or sources.has(term.line_number),
+    term => term.operand is :parenthesized(_) or sources.has(term.line_number),
   ) {
     if sources.has(mention.term.line_number) { rows.push(mention.row("")) }
   }
@@ -257,7 +257,7 @@ fn nearest_rows(mentions: [Mention], run: Run) -> List<Text> {
   )
 }
 
-// Lists the wanted terms once each, with each subtotal or group before its own terms.
+// Lists the wanted terms once each, with each subtotal or parenthesized sum before its own terms.
 fn Side.mentions(self, sample: Sample, is_wanted: fn(Term) -> Bool) -> List<Mention> {
   var listed = List<Mention>()
   var pending = @terms.reversed().map(term => Mention { term, owner: @owner, sign: term.sign })

@@ -17,14 +17,14 @@ fn Member.label(self) -> Text {
   }
 }
 
-pub type Operand = accounts(Range) | line(Name) | group(List<Term>)
+pub type Operand = accounts(Range) | line(Name) | parenthesized(List<Term>)
 
-// Returns the operand as it's written, unless it's a group.
+// Returns the operand as it's written, unless it's in parentheses.
 pub fn Operand.label(self) -> Text? {
   match self {
     :accounts(range) => "{range}"
     :line(name) => spelled(name.text)
-    :group(_) => none
+    :parenthesized(_) => none
   }
 }
 
@@ -197,7 +197,7 @@ fn parse_operand(edit input: Scanner) -> Operand {
   if input.eat_token("(") {
     terms = parse_formula(edit input)
     input.expect_token(")")
-    :group(terms)
+    :parenthesized(terms)
   } else if is_number(next_word(input)) {
     :accounts(parse_range(edit input))
   } else {

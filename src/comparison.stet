@@ -40,8 +40,9 @@ pub spec fn is_real(all: Formulas, sides: Sides, span: Span, department: Departm
   }
 }
 
-// The span is real, and the accounts just outside it have other weights.
-pub spec fn is_run(all: Formulas, sides: Sides, span: Span, department: Department) -> Bool {
+// A stretch goes on for as long as the weights stay the same. So the span is real, and the accounts
+// just outside it have other weights.
+pub spec fn is_stretch(all: Formulas, sides: Sides, span: Span, department: Department) -> Bool {
   (first, last) = (span.accounts.first, span.accounts.last)
   is_real(all, sides, span, department)
     and (first == 0 or not has_weights(all, sides, span, first - 1, department))
@@ -76,7 +77,7 @@ pub spec fn are_complete(
   }
 }
 
-// Each region is a longest run of accounts, in all the departments that have that very run.
+// Each region is a stretch of accounts, in all the departments that have that very stretch.
 pub spec fn are_longest(
   differences: [Difference],
   all: Formulas,
@@ -86,7 +87,7 @@ pub spec fn are_longest(
   every difference in differences {
     every department: Department {
       difference.departments.has(department)
-        == (department < department_count and is_run(all, sides, difference.span, department))
+        == (department < department_count and is_stretch(all, sides, difference.span, department))
     }
   }
 }
@@ -186,7 +187,9 @@ spec fn Mismatches.lists(self, span: Span, department: Department) -> Bool {
 // These are all the mismatches of the first `count` departments, and nothing else.
 spec fn Mismatches.are_exact(self, all: Formulas, sides: Sides, count: Size) -> Bool {
   (every span: Span, department: Department {
-    if @lists(span, department) { department < count and is_run(all, sides, span, department) }
+    if @lists(span, department) {
+      department < count and is_stretch(all, sides, span, department)
+    }
   })
     and every department: Department, account: Account {
       if department < count and differs_at(all, sides, account, department) {

@@ -2,13 +2,13 @@
 // Like the model, it uses none of the program's code.
 import ./model { Barrier, Check, Operand, Pair, Sample, Term, blocks, department_names, line_names }
 
-// A run of blocks, with both ends, and the weights that two formulas have throughout it.
-data Run { first: Int, last: Int, left: Int, right: Int }
+// A stretch of blocks, with both ends, and the weights that two formulas have throughout it.
+data Stretch { first: Int, last: Int, left: Int, right: Int }
 
-data Region { run: Run, departments: List<Int> }
+data Region { stretch: Stretch, departments: List<Int> }
 
 fn regions(sample: Sample, left: [Term], right: [Term]) -> List<Region> {
-  var by_run = Map<Run, List<Int>>()
+  var by_stretch = Map<Stretch, List<Int>>()
   for department in 0..sample.department_count() {
     weights = List.filled_by(blocks.size, block => {
       pair = Pair { block, department }
@@ -18,15 +18,15 @@ fn regions(sample: Sample, left: [Term], right: [Term]) -> List<Region> {
     var first = 0
     for last, both in weights {
       if weights.get(last + 1) == both { continue }
-      run = Run { first, last, left: both.0, right: both.1 }
-      if run.left != run.right { by_run.get_or_insert(run, []).push(department) }
+      stretch = Stretch { first, last, left: both.0, right: both.1 }
+      if stretch.left != stretch.right { by_stretch.get_or_insert(stretch, []).push(department) }
       first = last + 1
     }
   }
 
-  by_run
-    .map((run, departments) => Region { run, departments })
-    .sorted_by(region => (region.run.first, region.run.last))
+  by_stretch
+    .map((stretch, departments) => Region { stretch, departments })
+    .sorted_by(region => (region.stretch.first, region.stretch.last))
 }
 
 pub fn all_checks_hold(sample: Sample) -> Bool {
@@ -42,7 +42,7 @@ pub fn expanded(sample: Sample) -> List<Text> {
     counted = regions(sample, sample.lines[line], [])
     if counted.is_empty() { rows.push("  counts no account") }
     for region in counted {
-      rows.push("  {signed(region.run.left)} {place(sample, region)}")
+      rows.push("  {signed(region.stretch.left)} {place(sample, region)}")
     }
   }
 
@@ -72,10 +72,10 @@ pub fn checked(sample: Sample) -> List<Text> {
     rows.push("in:{check.line_number}: {verdict}: {left.label} and {right.label}")
     for region in differing {
       rows.push("")
-      rows.push("  {kind(region.run)}: {place(sample, region)}")
-      if sample.chart is some(accounts) { rows.append(chart_rows(accounts, region.run)) }
-      rows.append(left.rows(sample, region, region.run.left))
-      rows.append(right.rows(sample, region, region.run.right))
+      rows.push("  {kind(region.stretch)}: {place(sample, region)}")
+      if sample.chart is some(accounts) { rows.append(chart_rows(accounts, region.stretch)) }
+      rows.append(left.rows(sample, region, region.stretch.left))
+      rows.append(right.rows(sample, region, region.stretch.right))
     }
 
     if differing.is_empty() { equal += 1 } else { rows.push("") }
@@ -88,14 +88,15 @@ pub fn checked(sample: Sample) -> List<Text> {
   rows
 }
 
-fn chart_rows(accounts: [Int], run: Run) -> List<Text> {
-  named = accounts.filter(account => blocks[run.first].first <= account <= blocks[run.last].last)
+fn chart_rows(accounts: [Int], stretch: Stretch) -> List<Text> {
+  named =
+    accounts.filter(account => blocks[stretch.first].first <= account <= blocks[stretch.last].last)
   if named.is_empty() { return ["    not in the chart yet"] }
   named.sorted().map(account => "    in the chart: {account} A{account}")
 }
 
-fn kind(run: Run) -> Str {
-  match (run.left * run.right).sign() {
+fn kind(stretch: Stretch) -> Str {
+  match (stretch.left * stretch.right).sign() {
     0 => "Omission"
     1 => "Double counting"
     else => "Opposite signs"
@@ -105,7 +106,7 @@ fn kind(run: Run) -> Str {
 fn signed(weight: Int) -> Text { "{if weight > 0 { "+" } else { "" }}{weight}" }
 
 fn place(sample: Sample, region: Region) -> Text {
-  range = Operand.accounts(region.run.first, region.run.last).label()
+  range = Operand.accounts(region.stretch.first, region.stretch.last).label()
   accounts = if range.contains("..") { "accounts {range}" } else { "account {range}" }
   if sample.declared_departments == 0 { return accounts }
 
@@ -204,9 +205,9 @@ fn Side.new(sample: Sample, terms: [Term], name: Str) -> Side {
 }
 
 fn Side.rows(self, sample: Sample, region: Region, weight: Int) -> List<Text> {
-  run = region.run
+  stretch = region.stretch
   pairs = sample.pairs().filter(pair => {
-    run.first <= pair.block <= run.last and region.departments.has(pair.department)
+    stretch.first <= pair.block <= stretch.last and region.departments.has(pair.department)
   })
 
   sources = pairs.flat_map(pair => sample.sources(@terms, pair))
@@ -234,16 +235,16 @@ fn Side.rows(self, sample: Sample, region: Region, weight: Int) -> List<Text> {
   if filters > 10 { rows.push("      kept out: by {filters} department filters") }
 
   serving = region.departments.flat_map(department => sample.serving(@terms, department))
-  rows + nearest_rows(mentions.filter(mention => serving.has(mention.term.line_number)), run)
+  rows + nearest_rows(mentions.filter(mention => serving.has(mention.term.line_number)), stretch)
 }
 
-fn nearest_rows(mentions: [Mention], run: Run) -> List<Text> {
+fn nearest_rows(mentions: [Mention], stretch: Stretch) -> List<Text> {
   var below = List<(Int, Int, Text)>(), above = List<(Int, Text)>()
   for mention in mentions {
     :accounts(first, last) = mention.term.operand else continue
-    if last < run.first {
+    if last < stretch.first {
       below.push((last, first, mention.row("nearest below: ")))
-    } else if first > run.last {
+    } else if first > stretch.last {
       above.push((first, mention.row("nearest above: ")))
     } else {
       return []

@@ -68,8 +68,8 @@ pub fn Statement.differences(self) -> List<List<Difference>> {
   comparison.compare(@formulas, @checks.map(check => check.sides), @department_count())
 }
 
-// The region is a longest run of accounts that the line counts, with the span's left weight.
-pub spec fn Statement.is_run(self, line: Line, span: Span, department: Department) -> Bool {
+// The region is a longest stretch of accounts that the line counts, with the span's left weight.
+pub spec fn Statement.is_stretch(self, line: Line, span: Span, department: Department) -> Bool {
   (first, last) = (span.accounts.first, span.accounts.last)
   span.left != 0
     and (every account: Account {
@@ -86,7 +86,7 @@ pub spec fn Statement.are_regions_of(self, line: Line, regions: [Difference]) ->
   (every region in regions {
     region.departments.size > 0 and every department: Department {
       region.departments.has(department)
-        == (department < @department_count() and @is_run(line, region.span, department))
+        == (department < @department_count() and @is_stretch(line, region.span, department))
     }
   })
     and (every department: Department, account: Account {

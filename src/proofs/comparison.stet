@@ -1,9 +1,9 @@
 // The lemmas behind the claims of comparison.stet.
 part of comparison
 
-// These are all of one department's runs.
-spec fn are_runs(spans: [Span], all: Formulas, sides: Sides, department: Department) -> Bool {
-  (every span in spans { is_run(all, sides, span, department) }) and every account: Account {
+// These are all of one department's stretches.
+spec fn are_stretches(spans: [Span], all: Formulas, sides: Sides, department: Department) -> Bool {
+  (every span in spans { is_stretch(all, sides, span, department) }) and every account: Account {
     if differs_at(all, sides, account, department) {
       any span in spans { span.accounts.has(account) }
     }
@@ -19,7 +19,7 @@ proof fn recording_stays_exact(
   department: Department,
 ) {
   require department < 1 << 56
-  require before.are_exact(all, sides, department), are_runs(spans, all, sides, department)
+  require before.are_exact(all, sides, department), are_stretches(spans, all, sides, department)
   require every key: Span, other: Department {
     after.lists(key, other)
       == (before.lists(key, other) or (other == department and spans.has(key)))
@@ -55,24 +55,26 @@ proof fn exact_mismatches_are_right(
 
   // Regions have different spans, so this is what keeps them from sharing a pair.
   prove every a: Span, b: Span, account: Account, department: Department {
-    if is_run(all, sides, a, department)
-        and is_run(all, sides, b, department)
+    if is_stretch(all, sides, a, department)
+        and is_stretch(all, sides, b, department)
         and a.accounts.has(account)
         and b.accounts.has(account) {
       a == b
     }
   } by {
-    // Both are runs, and they share an account.
-    runs_never_overlap(all, sides, a, b, account, department)
+    // Both are stretches, and they share an account.
+    stretches_never_overlap(all, sides, a, b, account, department)
   }
 
   prove every span: Span, department: Department {
-    if department < count and is_run(all, sides, span, department) { found.lists(span, department) }
+    if department < count and is_stretch(all, sides, span, department) {
+      found.lists(span, department)
+    }
   }
 }
 
-// An account is in just one run, since each ends where its weights do.
-proof fn runs_never_overlap(
+// An account is in just one stretch, since each ends where its weights do.
+proof fn stretches_never_overlap(
   all: Formulas,
   sides: Sides,
   a: Span,
@@ -80,7 +82,7 @@ proof fn runs_never_overlap(
   account: Account,
   department: Department,
 ) {
-  require is_run(all, sides, a, department), is_run(all, sides, b, department)
+  require is_stretch(all, sides, a, department), is_stretch(all, sides, b, department)
   require a.accounts.has(account), b.accounts.has(account)
   claim a == b
 

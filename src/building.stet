@@ -33,7 +33,7 @@ fn build(text: Str, file: File) -> Statement {
 
   prove every point: Point, department: Department {
     if loaded.places(point, department) {
-      built.places(point, department) == loaded.agrees_on_groups(point, department)
+      built.directory.agrees(point, department) == loaded.agrees_on_groups(point, department)
     }
   }
 
@@ -99,13 +99,10 @@ type Builder {
 }
   claim every _, id in @line_nodes { id < @formulas.nodes.size }
 
-spec fn Builder.places(self, point: Point, department: Department) -> Bool {
-  @directory.agrees(point, department)
-}
-
-// The point is in this department, and supposes the right weight for each line that's built so far.
+// The point is in this department and its groups, and supposes the right weight for each line
+// that's built so far.
 spec fn Builder.agrees(self, point: Point, department: Department) -> Bool {
-  @places(point, department) and every name, position in @lines.positions {
+  @directory.agrees(point, department) and every name, position in @lines.positions {
     if @line_nodes.get(position) is some(id) {
       point.line_weight(name) == @formulas.weight(id, point.account, department)
     }
@@ -132,7 +129,7 @@ fn Builder.add_lines(edit self, definitions: [Definition]) {
 
   claim if succeeds {
     every point: Point, department: Department {
-      if @places(point, department) {
+      if @directory.agrees(point, department) {
         @agrees(point, department)
           == every definition in definitions { point.satisfies(definition) }
       }
@@ -144,7 +141,7 @@ fn Builder.add_lines(edit self, definitions: [Definition]) {
   for done, position in order {
     invariant every earlier in order[..done] { @line_nodes.has(earlier) }
     invariant every point: Point, department: Department {
-      if @places(point, department) {
+      if @directory.agrees(point, department) {
         @agrees(point, department) == every at, definition in definitions {
           if @line_nodes.has(at) { point.satisfies(definition) }
         }

@@ -30,6 +30,7 @@ spec fn are_numbered(numbered: [Numbered], departments: [Text]) -> Bool {
     }
 }
 
+// The point is in the department that has this position.
 spec fn Directory.places(self, point: Point, department: Department) -> Bool {
   point.department == @departments.positions.keys().get(department)
 }

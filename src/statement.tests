@@ -195,7 +195,7 @@ test "each pair is in just the regions that the model says, and never in two" {
   }
 }
 
-const gaps: List<Text> = [" ", "\t", "\n", "\r\n\r\n", "#\n", " # \"+ 1 check 1 = 2\r\n"]
+const spacings: List<Text> = [" ", "\t", "\n", "\r\n\r\n", "#\n", " # \"+ 1 check 1 = 2\r\n"]
 
 // The token is a dash between two rising numbers, and neither is an end of a range.
 fn is_like_range(tokens: [Str], at: Size) -> Bool {
@@ -223,7 +223,7 @@ test "white space and comments change nothing, unless they make a dash look like
       respaced.add("\n")
     }
 
-    respaced.add("{token}{gaps[rng.below(gaps.size)]}")
+    respaced.add("{token}{spacings[rng.below(spacings.size)]}")
   }
 
   (plain, loaded) = (read(text), read(respaced))

@@ -45,7 +45,7 @@ const neighbors: List<(Text, Int?)> = [
   ("\"10\"", none),
 ]
 
-const gaps: List<Text> = ["", " ", "\t ", "\n", " # - 99..\r\n "]
+const spacings: List<Text> = ["", " ", "\t ", "\n", " # - 99..\r\n "]
 
 test "a dash is refused just where it could be meant as a range, and otherwise subtracts" {
   lead = each(
@@ -68,8 +68,8 @@ test "a dash is refused just where it could be meant as a range, and otherwise s
       if (is_first_an_end and low is none) or (is_second_an_end and high is none) { continue }
 
       is_rising = low is some(from) and high is some(to) and from < to
-      for before in gaps {
-        for after in gaps {
+      for before in spacings {
+        for after in spacings {
           start = "line L = {lead}{first}{before}"
           text = "{start}-{after}{second}{tail}"
           is_like_range = is_rising and not (is_first_an_end or is_second_an_end)

@@ -8,7 +8,7 @@ import ./findings { Causes, Finding, are_explained }
 import ./formulas { Department, NodeId }
 import ./grouping { Entry }
 import ./runs
-import ./statement { Check, Line, Statement }
+import ./statement { Check, CountedRegion, Line, Statement }
 import ./syntax { spelled }
 
 const max_filter_rows = 10
@@ -41,7 +41,7 @@ pub fn Report.of_checks(self, findings: [List<Finding>]) -> Text {
 }
 
 // `regions` has a list for each of the lines.
-pub fn Report.of_lines(self, lines: [Line], regions: [List<Difference>]) -> Text {
+pub fn Report.of_lines(self, lines: [Line], regions: [List<CountedRegion>]) -> Text {
   proved require runs.are_links(@statement.run_links, @statement.departments)
   proved require regions.size == lines.size
   proved require every at, line in lines {
@@ -52,7 +52,9 @@ pub fn Report.of_lines(self, lines: [Line], regions: [List<Difference>]) -> Text
   for at, line in lines {
     out.add("{spelled(line.name)}\n")
     if regions[at].is_empty() { out.add("  counts no account\n") }
-    for region in regions[at] { out.add("  {signed(region.span.left)} {@region(region)}\n") }
+    for region in regions[at] {
+      out.add("  {signed(region.weight)} {@region(region.accounts, region.departments)}\n")
+    }
   }
 
   out
@@ -74,8 +76,8 @@ fn Report.unshortened(self, departments: BitSet) -> Text {
 }
 
 fn Report.finding(self, check: Check, finding: Finding) -> Text {
-  span = finding.difference.span
-  var out = "  {kind(span.left, span.right)}: {@region(finding.difference)}\n"
+  Difference { span, departments } = finding.difference
+  var out = "  {kind(span.left, span.right)}: {@region(span.accounts, departments)}\n"
   if @chart is some(known) { out.add(account_names(known, span.accounts)) }
   out.add(@side(check.left_label, span.left, finding.left))
   out.add(@side(check.right_label, span.right, finding.right))
@@ -136,11 +138,10 @@ fn kind(left: Int, right: Int) -> Str {
   }
 }
 
-fn Report.region(self, difference: Difference) -> Text {
-  range = difference.span.accounts
+fn Report.region(self, range: Range, departments: [Department]) -> Text {
   accounts = if range.first == range.last { "account {range}" } else { "accounts {range}" }
   if @statement.departments.is_empty() { return accounts }
-  "{accounts} in {@departments(difference.departments)}"
+  "{accounts} in {@departments(departments)}"
 }
 
 // Names these departments, or the others if those take far fewer names. That choice is made before

@@ -4,8 +4,8 @@ part building, directory, exclusions, proofs/statement
 import bitset { BitSet }
 import graph
 import scan
-import ./comparison { Difference, Sides, are_disjoint, are_in_order, are_right }
-import ./coverage { Account, Span, max_account }
+import ./comparison { Difference, Sides, are_right, is_rising }
+import ./coverage { Account, Range, max_account }
 import ./digits { is_less, is_number, is_numeral, value }
 import ./formulas { Department, Filter, Formulas, Node, NodeId }
 import ./grouping { Group, Groups }
@@ -68,25 +68,39 @@ pub fn Statement.differences(self) -> List<List<Difference>> {
   comparison.compare(@formulas, @checks.map(check => check.sides), @department_count())
 }
 
-// The region is a longest stretch of accounts that the line counts, with the span's left weight.
-pub spec fn Statement.is_stretch(self, line: Line, span: Span, department: Department) -> Bool {
-  (first, last) = (span.accounts.first, span.accounts.last)
-  span.left != 0
+// A region of the chart, throughout which a line has one weight.
+pub data CountedRegion { accounts: Range, departments: List<Department>, weight: Int }
+
+spec fn CountedRegion.has(self, account: Account, department: Department) -> Bool {
+  @accounts.has(account) and @departments.has(department)
+}
+
+// In this department, the line has the region's weight for just as long as the region's accounts go
+// on.
+pub spec fn Statement.is_stretch(
+  self,
+  line: Line,
+  region: CountedRegion,
+  department: Department,
+) -> Bool {
+  (first, last) = (region.accounts.first, region.accounts.last)
+  region.weight != 0
     and (every account: Account {
       if first <= account <= last {
-        @formulas.weight(line.node, account, department) == span.left
+        @formulas.weight(line.node, account, department) == region.weight
       }
     })
-    and (first == 0 or @formulas.weight(line.node, first - 1, department) != span.left)
-    and (last == max_account or @formulas.weight(line.node, last + 1, department) != span.left)
+    and (first == 0 or @formulas.weight(line.node, first - 1, department) != region.weight)
+    and (last == max_account or @formulas.weight(line.node, last + 1, department) != region.weight)
 }
 
 // The regions have each pair that the line counts, once and with its weight, and no other pair.
-pub spec fn Statement.are_regions_of(self, line: Line, regions: [Difference]) -> Bool {
+// They're in order of their accounts, and each lists its departments in order and once each.
+pub spec fn Statement.are_regions_of(self, line: Line, regions: [CountedRegion]) -> Bool {
   (every region in regions {
-    region.departments.size > 0 and every department: Department {
+    region.departments.size > 0 and is_rising(region.departments) and every department: Department {
       region.departments.has(department)
-        == (department < @department_count() and @is_stretch(line, region.span, department))
+        == (department < @department_count() and @is_stretch(line, region, department))
     }
   })
     and (every department: Department, account: Account {
@@ -95,13 +109,23 @@ pub spec fn Statement.are_regions_of(self, line: Line, regions: [Difference]) ->
         any region in regions { region.has(account, department) }
       }
     })
-    and are_disjoint(regions)
-    and are_in_order(regions)
+    and every j, later in regions {
+      every i in 0..j { regions[i].precedes(later) }
+    }
 }
 
-// Returns the regions that each of these lines counts, as its differences from an empty formula.
-// The line's weight is each span's left one.
-pub fn Statement.regions(self, lines: [Line]) -> List<List<Difference>> {
+// It's listed before the later region, and shares no pair with it.
+spec fn CountedRegion.precedes(self, later: CountedRegion) -> Bool {
+  (a, b) = (@accounts, later.accounts)
+  (a.first < b.first or (a.first == b.first and a.last <= b.last))
+    and every account: Account, department: Department {
+      not (@has(account, department) and later.has(account, department))
+    }
+}
+
+// Returns the regions that each of these lines counts. They're where it differs from an empty
+// formula.
+pub fn Statement.regions(self, lines: [Line]) -> List<List<CountedRegion>> {
   require every line in lines { line.node < @formulas.nodes.size }
   claim if succeeds { result.size == lines.size }
   claim if succeeds {
@@ -110,13 +134,38 @@ pub fn Statement.regions(self, lines: [Line]) -> List<List<Difference>> {
 
   var all = copy @formulas
   zero = all.add(:nothing)
-  regions = comparison.compare(
+  differences = comparison.compare(
     all,
     lines.map(line => Sides { left: line.node, right: zero }),
     @department_count(),
   )
+  spec from_zero = differences
+  var regions = List<List<CountedRegion>>()
+  for at, found in take differences {
+    invariant regions.size == at
+    invariant every i in 0..at { are_left_regions(regions[i], from_zero[i]) }
+
+    regions.push(left_regions(found))
+  }
+
   prove every at, line in lines { @are_regions_of(line, regions[at]) } by {
-    differences_from_zero_are_regions(self, line, regions[at], all, zero)
+    differences_from_zero_are_regions(self, line, from_zero[at], regions[at], all, zero)
+  }
+
+  regions
+}
+
+// Gives each difference's region the weight of its left side. The lists of departments can be long,
+// so they're moved and not copied.
+fn left_regions(take differences: List<Difference>) -> List<CountedRegion> {
+  claim are_left_regions(result, old differences)
+
+  var regions = List<CountedRegion>()
+  for at, found in take differences {
+    invariant are_left_regions(regions, (old differences)[..at])
+
+    Difference { span, departments } = take found
+    regions.push(CountedRegion { accounts: span.accounts, departments, weight: span.left })
   }
 
   regions

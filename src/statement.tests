@@ -164,11 +164,18 @@ test "a group that's reached by 2^100 routes is worked out once" {
   expect holds(text)
 }
 
-// The two weights of each region that has this pair.
+// The two weights of each difference that has this pair.
 fn weights_at(regions: [Difference], account: Account, department: Department) -> List<(Int, Int)> {
   regions
     .filter(region => region.span.accounts.has(account) and region.departments.has(department))
     .map(region => (region.span.left, region.span.right))
+}
+
+// The weight of each of a line's regions that has this pair.
+fn counted_at(regions: [CountedRegion], account: Account, department: Department) -> List<Int> {
+  regions
+    .filter(region => region.accounts.has(account) and region.departments.has(department))
+    .map(region => region.weight)
 }
 
 test "each pair is in just the regions that the model says, and never in two" {
@@ -188,8 +195,8 @@ test "each pair is in just the regions that the model says, and never in two" {
 
       for at, line in sample.line_order {
         weight = sample.weight(sample.lines[line], pair)
-        counted: List<(Int, Int)> = if weight == 0 { [] } else { [(weight, 0)] }
-        expect weights_at(regions[at], account, pair.department) == counted
+        counted: List<Int> = if weight == 0 { [] } else { [weight] }
+        expect counted_at(regions[at], account, pair.department) == counted
       }
     }
   }

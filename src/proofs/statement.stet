@@ -1,27 +1,42 @@
 // The lemmas behind the claims of statement.stet.
 part of statement
 
+spec fn are_left_regions(regions: [CountedRegion], differences: [Difference]) -> Bool {
+  regions.size == differences.size and every at, found in differences {
+    regions[at].accounts == found.span.accounts
+      and regions[at].departments == found.departments
+      and regions[at].weight == found.span.left
+  }
+}
+
 proof fn differences_from_zero_are_regions(
   loaded: Statement,
   line: Line,
-  regions: [Difference],
+  differences: [Difference],
+  regions: [CountedRegion],
   all: Formulas,
   zero: NodeId,
 ) {
   require all.extends(loaded.formulas), line.node < loaded.formulas.nodes.size
   require all.nodes.get(zero) == :nothing
-  require are_right(regions, all, Sides { left: line.node, right: zero }, loaded.department_count())
+  require are_left_regions(regions, differences)
+  require are_right(
+    differences,
+    all,
+    Sides { left: line.node, right: zero },
+    loaded.department_count(),
+  )
   claim loaded.are_regions_of(line, regions)
 
   sides = Sides { left: line.node, right: zero }
 
-  prove every region in regions { region.span.right == 0 } by {
+  prove every found in differences { found.span.right == 0 } by {
     prove comparison.has_weights(
       all,
       sides,
-      region.span,
-      region.span.accounts.first,
-      region.departments[0],
+      found.span,
+      found.span.accounts.first,
+      found.departments[0],
     )
   }
 }

@@ -1,5 +1,5 @@
 // A statement file as formulas, and what can be asked of it: its differences and its regions.
-part building, directory, exclusions, names, proofs/statement
+part building, directory, names, unclear_exclusions, proofs/statement
 
 import bitset { BitSet }
 import graph

@@ -24,7 +24,7 @@ fn build(text: Str, file: File) -> Statement {
   loaded = Statement {
     departments: builder.directory.departments.positions.keys(),
     groups: Groups.new(builder.directory.all_groups()),
-    run_links: builder.directory.run_links(),
+    run_links: runs.find_links(builder.directory.numbered),
     lines: builder.lines.positions.map((name, at) => Line { name, node: builder.line_nodes[at] }),
     checks,
     formulas: builder.formulas,

@@ -12,24 +12,6 @@ type Directory {
   claim every at, entry in @departments.positions.entry_list() { entry.value == at }
   claim every name, _ in @groups.positions { not @departments.positions.has(name) }
 
-// A department whose name is all digits.
-data Numbered { number: Text, department: Department }
-
-// These are all the numbered departments, in order of their values.
-spec fn are_numbered(numbered: [Numbered], departments: [Text]) -> Bool {
-  (every entry in numbered {
-    is_numeral(entry.number) and departments.get(entry.department) == entry.number
-  })
-    and (every department, name in departments {
-      if is_numeral(name) {
-        any entry in numbered { entry.department == department }
-      }
-    })
-    and every j, later in numbered {
-      every i in 0..j { value(numbered[i].number) <= value(later.number) }
-    }
-}
-
 // The point is in the department that has this position.
 spec fn Directory.places(self, point: Point, department: Department) -> Bool {
   point.department == @departments.positions.keys().get(department)
@@ -85,18 +67,6 @@ fn Directory.new(text: Str, file: File) -> Directory {
 
   directory.add_groups(file.groups)
   directory
-}
-
-fn numbered_among(departments: [Text]) -> List<Numbered> {
-  claim are_numbered(result, departments)
-
-  var numbered = List<Numbered>()
-  for department, name in departments {
-    if is_number(name) { numbered.push(Numbered { number: name, department }) }
-  }
-
-  numbered.sort_with((a, b) => is_less(a.number, b.number))
-  numbered
 }
 
 fn Directory.add_groups(edit self, groups: [GroupDefinition]) {
@@ -174,31 +144,6 @@ fn Directory.all_groups(self) -> List<Group> {
   @groups.positions.map((name, position) => Group { name, departments: @by_group[position] })
 }
 
-// The departments from which a run may go on to the one that's declared next. A range from one to
-// the other has to take no third department, or it would misstate the list that it's printed in.
-fn Directory.run_links(self) -> BitSet {
-  claim runs.are_links(result, @departments.positions.keys())
-
-  var links = BitSet.new()
-  for at in 1..@numbered.size {
-    invariant runs.are_links(links, @departments.positions.keys())
-
-    (lower, higher) = (@numbered[at - 1].department, @numbered[at].department)
-    if higher == lower + 1 and @has_unique_value(at - 1) and @has_unique_value(at) {
-      links.add(lower)
-    }
-  }
-
-  links
-}
-
-// No other department has the value of `numbered[at]`, as 010 has that of 10.
-fn Directory.has_unique_value(self, at: Size) -> Bool {
-  number = @numbered[at].number
-  (at == 0 or is_less(@numbered[at - 1].number, number))
-    and (at + 1 == @numbered.size or is_less(number, @numbered[at + 1].number))
-}
-
 fn Directory.reached_by(self, members: [Member]) -> BitSet {
   claim if succeeds {
     every point: Point, department: Department {
@@ -240,18 +185,10 @@ fn Directory.between(self, first: Name, last: Name) -> BitSet {
     }
   }
 
-  taken = @numbered_between(first.text, last.text)
+  taken = numbered_between(@numbered, first.text, last.text)
   if taken.is_empty() {
     fail mistake(@text, first, "there's no department in this range")
   }
 
   BitSet.of(taken.map(entry => entry.department))
-}
-
-fn Directory.numbered_between(self, first: Str, last: Str) -> [Numbered] {
-  from self
-
-  start = @numbered.partition_point(entry => is_less(entry.number, first))
-  end = @numbered.partition_point(entry => not is_less(last, entry.number))
-  if start < end { @numbered[start..end] } else { [] }
 }

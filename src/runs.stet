@@ -1,10 +1,12 @@
-// Shortens a list's runs of numbered departments to ranges.
+// Decides where a run of numbered departments may go on, and shortens a list's runs to ranges.
 part proofs/runs
 
 import bitset { BitSet }
+import ./digits { is_less }
 import ./formulas { Department }
 import ./grouping { Entry, Groups }
 import ./meaning
+import ./numbering { Numbered, are_numbered }
 
 const shortest_run = 3
 
@@ -39,7 +41,38 @@ pub spec fn are_links(links: BitSet, names: [Text]) -> Bool {
   }
 }
 
-// `links` has each department from which a run may go on to the one that's declared next.
+// The departments from which a run may go on to the one that's declared next. A range from one to
+// the other has to take no third department, or it would misstate the list that it's printed in.
+pub fn find_links(numbered: [Numbered]) -> BitSet {
+  claim every names: List<Text> {
+    if are_numbered(numbered, names) { are_links(result, names) }
+  }
+
+  var links = BitSet.new()
+  for at in 1..numbered.size {
+    invariant every names: List<Text> {
+      if are_numbered(numbered, names) { are_links(links, names) }
+    }
+
+    (lower, higher) = (numbered[at - 1].department, numbered[at].department)
+    if higher == lower + 1
+        and has_unique_value(numbered, at - 1)
+        and has_unique_value(numbered, at) {
+      links.add(lower)
+    }
+  }
+
+  links
+}
+
+// No other department has the value of `numbered[at]`, as 010 has that of 10.
+fn has_unique_value(numbered: [Numbered], at: Size) -> Bool {
+  number = numbered[at].number
+  (at == 0 or is_less(numbered[at - 1].number, number))
+    and (at + 1 == numbered.size or is_less(number, numbered[at + 1].number))
+}
+
+// `links` are the statement's, from `find_links`.
 pub fn shorten(entries: [Entry], links: BitSet) -> List<Item> {
   // Each department is named as often as it was before, so none is gained, lost or repeated.
   claim every names: List<Text>, groups: Groups, department: Department {

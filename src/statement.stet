@@ -6,10 +6,11 @@ import graph
 import scan
 import ./comparison { Difference, Sides, are_right, is_rising }
 import ./coverage { Account, Range, max_account }
-import ./digits { is_less, is_number, is_numeral, value }
+import ./digits { is_number }
 import ./formulas { Department, Filter, Formulas, Node, NodeId }
 import ./grouping { Group, Groups }
 import ./meaning { Point, Weight }
+import ./numbering { Numbered, are_numbered, numbered_among, numbered_between }
 import ./runs
 import ./syntax {
   Definition, Equation, File, GroupDefinition, Member, Name, Operand, Term, spelled,

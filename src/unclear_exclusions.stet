@@ -48,7 +48,7 @@ fn Directory.is_like_departments(self, operand: Operand) -> Bool {
   }
 
   match operand {
-    :accounts(range) => not @numbered_between("{range.first}", "{range.last}").is_empty()
+    :accounts(range) => not numbered_between(@numbered, "{range.first}", "{range.last}").is_empty()
     :line(name) => @departments.positions.has(name.text) or @groups.positions.has(name.text)
     :parenthesized(_) => false
   }

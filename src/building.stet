@@ -138,7 +138,8 @@ fn Builder.add_line(edit self, definition: Definition, position: Size) {
     }
   }
 
-  id = @add_formula(definition.terms, Scope { owner: spelled(definition.name.text) })
+  owner = spelled(definition.name.text)
+  id = @add_formula(definition.terms, Scope { owner })
   @line_nodes[position] = id
 }
 
@@ -198,8 +199,20 @@ fn Builder.lines_in(self, operand: Operand) -> List<Int> {
   }
 }
 
-// What a term is written in: a line or a side of a check, and any parentheses that are subtracted.
-data Scope { owner: Text, is_subtracted: Bool = false }
+// The line or the side of a check that a term is written in, and what it does with what's there.
+data Scope { owner: Str, action: Action = :adds }
+
+// No report says `excludes`, since what follows `except` brings no account in, and is never blamed.
+type Action = adds | subtracts | excludes
+
+// The scope of a term's operand. A `-` turns around all that's in the term's parentheses.
+fn Scope.signed_by(self, term: Term) -> Scope {
+  match @action {
+    :adds if term.is_subtracted => Scope { ..self, action: :subtracts }
+    :subtracts if term.is_subtracted => Scope { ..self, action: :adds }
+    :adds | :subtracts | :excludes => self
+  }
+}
 
 fn Builder.add(edit self, take node: Node, offset: Size, take description: Text? = none) -> NodeId {
   claim @extends(old self) and @formulas.nodes.get(result) == node
@@ -279,7 +292,7 @@ fn Builder.add_term(edit self, term: Term, scope: Scope) -> NodeId {
     }
   }
 
-  var id = @add_operand(term.operand, term, scope)
+  var id = @add_operand(term.operand, term.offset, scope.signed_by(term))
   for at, restriction in term.restrictions {
     invariant @extends(old self) and id < @formulas.nodes.size
     invariant every point: Point, department: Department {
@@ -293,7 +306,10 @@ fn Builder.add_term(edit self, term: Term, scope: Scope) -> NodeId {
     node: Node = match restriction.condition {
       :only_in(members) => :filtered(id, Filter { listed: @listed(members) })
       :not_in(members) => :filtered(id, Filter { listed: @listed(members), is_negated: true })
-      :except(excluded, _) => :combined(:without, id, @add_operand(excluded, term, scope))
+      :except(excluded, offset) => :combined(:without, id, @add_operand(excluded, offset, Scope {
+        ..scope,
+        action: :excludes,
+      }))
     }
 
     id = @add(
@@ -306,7 +322,7 @@ fn Builder.add_term(edit self, term: Term, scope: Scope) -> NodeId {
   id
 }
 
-fn Builder.add_operand(edit self, operand: Operand, term: Term, scope: Scope) -> NodeId {
+fn Builder.add_operand(edit self, operand: Operand, offset: Size, scope: Scope) -> NodeId {
   claim if succeeds { @extends(old self) and result < @formulas.nodes.size }
   claim if succeeds {
     every point: Point, department: Department {
@@ -316,12 +332,12 @@ fn Builder.add_operand(edit self, operand: Operand, term: Term, scope: Scope) ->
     }
   }
 
-  is_subtracted = term.is_subtracted != scope.is_subtracted
-  action = "{scope.owner} {if is_subtracted { "subtracts" } else { "adds" }}"
+  Scope { owner, action } = scope
   match operand {
-    :accounts(range) => @add(:accounts(range), term.offset, "{action} {range}")
-    :line(name) => @add(:subtotal(@line_node(name)), term.offset, "{action} {spelled(name.text)}")
-    :parenthesized(terms) => @add_formula(terms, Scope { ..scope, is_subtracted })
+    :accounts(range) => @add(:accounts(range), offset, "{owner} {action.name} {range}")
+    :line(name) =>
+      @add(:subtotal(@line_node(name)), offset, "{owner} {action.name} {spelled(name.text)}")
+    :parenthesized(terms) => @add_formula(terms, scope)
   }
 }
 

@@ -16,6 +16,23 @@ test "a filter or an exclusion applies to the term before it" {
   expect holds("check (1..5 + 1..9) except Low = 6..9  line Low = -1..5")
 }
 
+test "what follows `except` is described as excluded, at its own place" {
+  loaded = read("line L = -(1..9 - (2)) except\n3 except\n(5 - 4)")
+  described = loaded.origins.filter_map(origin => {
+    origin.description.map(words => "{origin.line_number}: {words}")
+  })
+
+  expect described == [
+    "1: L subtracts 1..9",
+    "1: L adds 2",
+    "2: L excludes 3",
+    "1: L takes (...) except 3",
+    "3: L excludes 5",
+    "3: L excludes 4",
+    "2: L takes (...) except (...)",
+  ]
+}
+
 test "a number's leading zeros mean nothing in an account, but they do in a department" {
   expect holds("check 0010..00019 = 10..19")
   expect not holds("departments 10, 010  check 1 in 10 = 1 in 010")

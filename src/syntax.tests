@@ -89,6 +89,20 @@ test "a dash is refused just where it could be meant as a range, and otherwise s
   }
 }
 
+test "a dash is refused outside a formula too, and before any other mistake in its number" {
+  (before, after) = each(
+    ("departments 100 ", "- 199"),
+    ("group G = 100 ", "- 199"),
+    ("group G = 1..100", "-199"),
+    ("line 4000 ", "- 4999 = 1"),
+    ("line A = 1{"0".repeat(18)} ", "- 2{"0".repeat(18)}"),
+    ("line A = 1..1{"0".repeat(18)}", "-5"),
+    ("line A = 9..1", "-5"),
+    ("line A = 1 in 9..1", "-5"),
+  )
+  expect refusal(parse, "{before}{after}") == "1:{before.size + 1}: {dash_advice}"
+}
+
 test "a department's number is compared by its value, however long it is" {
   huge = "9".repeat(40)
   expect refusal(parse, "line A = 1 in {huge} - 5") == "accepted"

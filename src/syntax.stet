@@ -1,5 +1,7 @@
 // Parses a statement file. README.md describes the language. Each `offset` is a byte position in
 // the file.
+part dashes
+
 import scan { Scanner }
 import unicode
 import ./coverage { Account, Range }
@@ -156,6 +158,7 @@ fn parse_formula(edit input: Scanner) -> List<Term> {
     if not has_sign and not terms.is_empty() { return terms }
 
     offset = token_offset(edit input)
+    refuse_misleading_dash(input)  // So the `-` of `4000 - 4999` is never taken for a sign.
     operand = parse_operand(edit input)
     terms.push(Term {
       offset,
@@ -181,6 +184,7 @@ fn parse_restrictions(edit input: Scanner) -> List<Restriction> {
     if not eat_keyword(edit input, "except") { break }
 
     operand_offset = token_offset(edit input)
+    refuse_misleading_dash(input)
     excluded = parse_operand(edit input)
     restrictions.push(Restriction { offset, condition: :except(excluded, operand_offset) })
   }
@@ -208,16 +212,25 @@ fn parse_operand(edit input: Scanner) -> Operand {
 const backward_range = "this range ends before it starts"
 
 fn parse_range(edit input: Scanner) -> Range {
-  offset = token_offset(edit input)
-  first = parse_account(edit input)
-  last = if input.eat_token("..") { parse_account(edit input, ends_range: true) } else { first }
-  if first > last { fail input.error_at(offset, backward_range) }
+  start = eat_word(edit input)
+  first = account_in(input, start)
+  if not input.eat_token("..") { return Range { first, last: first } }
+
+  end = parse_range_end(edit input)
+  last = account_in(input, end)
+  if first > last { fail input.error_at(start.offset, backward_range) }
 
   Range { first, last }
 }
 
-fn parse_account(edit input: Scanner, ends_range: Bool = false) -> Account {
-  word = eat_word(edit input, ends_range)
+// Parses the word after `..`. A dash there can't be meant as a range, so it only needs a space.
+fn parse_range_end(edit input: Scanner) -> Name {
+  end = eat_word(edit input)
+  if is_number(end.text) { refuse_unspaced_dash(input) }
+  end
+}
+
+fn account_in(input: Scanner, word: Name) -> Account {
   read_account(word.text) else fail input.error_at(word.offset, expected_account)
 }
 
@@ -252,7 +265,7 @@ fn parse_member(edit input: Scanner) -> Member {
   is_quoted = input.text[first.offset] == '"'
   if is_quoted or not is_number(first.text) { fail input.error_at(first.offset, expected_end) }
 
-  last = eat_word(edit input, ends_range: true)
+  last = parse_range_end(edit input)
   if not is_number(last.text) { fail input.error_at(last.offset, expected_end) }
   if is_less(last.text, first.text) { fail input.error_at(first.offset, backward_range) }
 
@@ -269,6 +282,7 @@ fn parse_name(edit input: Scanner, wanted: Str) -> Name {
     return Name { text, offset }
   }
 
+  refuse_misleading_dash(input)  // A name may be a number, as in `in 100 - 199`.
   word = eat_word(edit input)
   if word.text.is_empty() or keywords.has(word.text) {
     fail input.error_at(offset, "expected {wanted}")
@@ -286,31 +300,9 @@ fn refuse_invisible_in_name(input: Scanner, name: Str, offset: Size) {
   }
 }
 
-fn eat_word(edit input: Scanner, ends_range: Bool = false) -> Name {
+fn eat_word(edit input: Scanner) -> Name {
   offset = token_offset(edit input)
-  text: Text = input.eat_chars_while(is_word_char)
-  if is_number(text) { refuse_dash_after(input, text, ends_range) }
-  Name { text, offset }
-}
-
-// Whoever writes 4000-4999 or 4000 - 4999 may well not mean one account minus another. The input is
-// just past the first number.
-fn refuse_dash_after(input: Scanner, first: Str, ends_range: Bool) {
-  var ahead = copy input
-  dash = token_offset(edit ahead)
-  if not ahead.eat("-") or ahead.text_since(input.offset()).has('\n') { return }
-
-  _ = ahead.skip_to_token()
-  second = ahead.eat_chars_while(is_word_char)
-  is_rising = is_number(second) and is_less(first, second)
-  is_beside_range = ends_range or ahead.eat_token("..")
-  is_unspaced = input.rest.bytes is ['-', '0'..='9', ..]
-  if is_unspaced or (is_rising and not is_beside_range) {
-    fail input.error_at(
-      dash,
-      "write `..` for a range, or put the second number in parentheses to subtract it",
-    )
-  }
+  Name { text: input.eat_chars_while(is_word_char), offset }
 }
 
 fn eat_keyword(edit input: Scanner, keyword: Str) -> Bool {

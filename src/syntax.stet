@@ -1,6 +1,6 @@
 // Parses a statement file. README.md describes the language. Each `offset` is a byte position in
 // the file.
-part dashes
+part dashes, invisible
 
 import scan { Scanner }
 import unicode
@@ -87,27 +87,6 @@ pub fn parse(text: Str) -> File {
   }
 
   file
-}
-
-// These characters could make part of a comment look like a line of its own, or hide its `#`.
-fn refuse_hidden_text(text: Str) {
-  var at: Size = 0
-  for char in text.char_list() {
-    is_lone_cr = char == '\r' and text.get(at + 1) != '\n'
-    if is_lone_cr or char is '\u{B}' | '\u{C}' | '\u{85}' | '\u{2028}' | '\u{2029}' {
-      fail scan.new(text).error_at(at, "a line has to end with LF or CR LF")
-    }
-
-    if char.is_unsafe_to_print() and char is not '\t' | '\n' | '\r' {
-      fail scan.new(text).error_at(at, remove_invisible(char))
-    }
-
-    at += char.utf8_size()
-  }
-}
-
-fn remove_invisible(char: Char) -> Text {
-  "remove the invisible character U+{Int(char).hex(4).upper_ascii()}"
 }
 
 // Returns a name as it has to be written in a file.
@@ -289,15 +268,6 @@ fn parse_name(edit input: Scanner, wanted: Str) -> Name {
   }
 
   word
-}
-
-// These characters could make two different names look the same. The name starts at `offset`.
-fn refuse_invisible_in_name(input: Scanner, name: Str, offset: Size) {
-  for (at, char) in unicode.char_indices(name) {
-    if char is '\u{AD}' | '\u{200B}' | '\u{2060}' | '\u{FEFF}' {
-      fail input.error_at(offset + at, remove_invisible(char))
-    }
-  }
 }
 
 fn eat_word(edit input: Scanner) -> Name {

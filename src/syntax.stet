@@ -262,12 +262,10 @@ fn parse_name(edit input: Scanner, wanted: Str) -> Name {
   }
 
   refuse_misleading_dash(input)  // A name may be a number, as in `in 100 - 199`.
-  word = eat_word(edit input)
-  if word.text.is_empty() or keywords.has(word.text) {
-    fail input.error_at(offset, "expected {wanted}")
-  }
+  word = input.eat_chars_while(is_word_char)
+  if word.is_empty() or keywords.has(word) { fail input.error_at(offset, "expected {wanted}") }
 
-  word
+  Name { text: word, offset }
 }
 
 fn eat_word(edit input: Scanner) -> Name {

@@ -271,10 +271,6 @@ fn Side.search(edit self, reach: Reach, positions: [Size]) {
       }
     }
 
-    invariant every at: Size, department: Department {
-      if (old self).has_traced(reach.all, at, department) { @has_traced(reach.all, at, department) }
-    }
-
     @trails[position].search(reach, @root, @gates)
   }
 }

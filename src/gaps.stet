@@ -96,6 +96,8 @@ pub fn find(side: Outline, regions: [Difference], weights: [Int]) -> List<Gap> {
     }
 
     ranges = serving(served, departments)
+
+    // These are just the ranges that serve each of the regions at these positions.
     prove are_serving(ranges, side.all, side.root, departments)
     spec before = gaps
     for done, at in positions {
@@ -261,8 +263,8 @@ fn Ranges.new(take nodes: List<RangeNode>) -> Ranges {
   nodes.sort_by(node => node.range.first)
   var furthest = List<RangeNode>()
   for at, node in nodes {
-    invariant furthest.size == at
-    invariant every j in 0..at {
+    // Each entry so far is a range that starts no later than its own, and ends last up to there.
+    invariant furthest.size == at and every j in 0..at {
       nodes.has(furthest[j])
         and furthest[j].range.first <= nodes[j].range.first
         and every i in 0..=j { nodes[i].range.last <= furthest[j].range.last }

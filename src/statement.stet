@@ -142,12 +142,7 @@ pub fn Statement.regions(self, lines: [Line]) -> List<List<CountedRegion>> {
   )
   spec from_zero = differences
   var regions = List<List<CountedRegion>>()
-  for at, found in take differences {
-    invariant regions.size == at
-    invariant every i in 0..at { are_left_regions(regions[i], from_zero[i]) }
-
-    regions.push(left_regions(found))
-  }
+  for found in take differences { regions.push(left_regions(found)) }
 
   prove every at, line in lines { @are_regions_of(line, regions[at]) } by {
     differences_from_zero_are_regions(self, line, from_zero[at], regions[at], all, zero)
@@ -162,9 +157,7 @@ fn left_regions(take differences: List<Difference>) -> List<CountedRegion> {
   claim are_left_regions(result, old differences)
 
   var regions = List<CountedRegion>()
-  for at, found in take differences {
-    invariant are_left_regions(regions, (old differences)[..at])
-
+  for found in take differences {
     Difference { span, departments } = take found
     regions.push(CountedRegion { accounts: span.accounts, departments, weight: span.left })
   }

@@ -304,7 +304,9 @@ type Standing =
 
 fn Trail.new(outline: Outline, accounts: Range, weight: Int) -> Trail {
   claim result.accounts == accounts and result.on_routes.is_empty()
-  claim if result.standing is :absent { is_never_brought_in(outline.all, outline.root, accounts) }
+  claim if result.standing is :absent {
+    not outline.has_range_in(accounts) and is_never_brought_in(outline.all, outline.root, accounts)
+  }
 
   if weight != 0 { return Trail { accounts, standing: :counted } }
 

@@ -37,6 +37,12 @@ pub fn Outline.new(all: Formulas, root: NodeId) -> Outline {
 
 // Whether any of the side's ranges has any of these accounts, even one that serves no department.
 pub fn Outline.has_range_in(self, accounts: Range) -> Bool {
+  claim result == any id in @ids {
+    @all.nodes.get(id) is some(:accounts(range))
+      and accounts.first <= range.last
+      and range.first <= accounts.last
+  }
+
   claim if not result { is_never_brought_in(@all, @root, accounts) }
 
   prove every account: Account, department: Department {
